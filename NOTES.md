@@ -1,0 +1,15 @@
+# Notes
+
+## Open questions about the spec
+- **What does a mirror or a turn that's off the middle do at the edges?** It wraps, as shifts do, so every cell has an image. The other reading, in which a cell whose image is outside stays free, would leave a grid that doesn't have the symmetry as a whole.
+- **Are cells always square?** Yes, so turns are by a quarter or a half, and there are no hexagons.
+- **Which cells "conflict" with a new symmetry?** Every cell of each set that couldn't share one value, and not only the odd one out, since the grid can't know which one is wrong.
+
+## Rules that must always hold
+1. The grid that I see has every symmetry that I declared, with arrows turned to match.
+2. What I write is what I read back. It appears in every matching cell, and in no other.
+3. Each set of matching cells is stored once.
+4. A cell on a mirror line or a turning center takes just the values that the symmetry leaves unchanged.
+5. Relaxing a symmetry changes nothing that I can see.
+6. Importing a grid or adding a symmetry never overwrites a cell. It succeeds, or lists the cells that conflict.
+7. A call that's refused changes nothing.
