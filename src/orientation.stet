@@ -1,0 +1,46 @@
+// The eight ways to turn or flip a square.
+
+// An orientation first swaps x and y if it says so, and then negates the ones that it flips. Since
+// y grows downward, a quarter turn is clockwise. A mirror is named after its line, and the diagonal
+// runs down and to the right.
+pub table Orientation | swaps_axes: Bool | flips_x: Bool | flips_y: Bool {
+  unchanged           | false            | false         | false
+  quarter_turn        | true             | true          | false
+  half_turn           | false            | true          | true
+  three_quarter_turn  | true             | false         | true
+  vertical_mirror     | false            | true          | false
+  horizontal_mirror   | false            | false         | true
+  diagonal_mirror     | true             | false         | false
+  antidiagonal_mirror | true             | true          | true
+}
+
+table from_parts(swaps_axes: Bool, flips_x: Bool, flips_y: Bool) -> Orientation {
+  false | false | false => :unchanged
+  true  | true  | false => :quarter_turn
+  false | true  | true  => :half_turn
+  true  | false | true  => :three_quarter_turn
+  false | true  | false => :vertical_mirror
+  false | false | true  => :horizontal_mirror
+  true  | false | false => :diagonal_mirror
+  true  | true  | true  => :antidiagonal_mirror
+}
+
+// Returns where a step of x to the right and y down points afterward.
+pub fn Orientation.apply(self, x: Int, y: Int) -> (Int, Int) {
+  (across, down) = if @swaps_axes { (y, x) } else { (x, y) }
+  (if @flips_x { -across } else { across }, if @flips_y { -down } else { down })
+}
+
+// Returns the orientation that has the effect of this one followed by `next`.
+pub fn Orientation.then(self, next: Orientation) -> Orientation {
+  (flips_x, flips_y) = if next.swaps_axes { (@flips_y, @flips_x) } else { (@flips_x, @flips_y) }
+  from_parts(@swaps_axes != next.swaps_axes, flips_x != next.flips_x, flips_y != next.flips_y)
+}
+
+pub fn Orientation.inverse(self) -> Orientation {
+  match self {
+    :quarter_turn => :three_quarter_turn
+    :three_quarter_turn => :quarter_turn
+    else => self
+  }
+}

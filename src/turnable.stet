@@ -1,0 +1,122 @@
+// How values look after a turn or a flip.
+
+import type_parts { Optional }
+import ./orientation { Orientation }
+
+// What a grid can hold. Turning by `a` and then by `b` has to be the same as turning by
+// `a.then(b)`, and `:unchanged` has to change nothing. `turns_consistently` tests that.
+pub trait Turnable: Owned + Copy + Equal {
+  turned(self, orientation: Orientation) -> Self uses nothing
+}
+
+// Whether a value keeps Turnable's rules. Call it from the tests of a type of your own.
+pub fn turns_consistently<T: Turnable>(value: T) -> Bool {
+  value.turned(:unchanged) == value and Orientation.all.all(first => {
+    Orientation.all.all(second => {
+      value.turned(first).turned(second) == value.turned(first.then(second))
+    })
+  })
+}
+
+// North is toward the first row.
+pub table Arrow | x: Int | y: Int {
+  north         | 0      | -1
+  northeast     | 1      | -1
+  east          | 1      | 0
+  southeast     | 1      | 1
+  south         | 0      | 1
+  southwest     | -1     | 1
+  west          | -1     | 0
+  northwest     | -1     | -1
+}
+
+pub Arrow is Turnable {
+  fn turned(self, orientation: Orientation) -> Arrow {
+    match orientation.apply(@x, @y) {
+      (0, -1) => :north
+      (1, -1) => :northeast
+      (1, 0) => :east
+      (1, 1) => :southeast
+      (0, 1) => :south
+      (-1, 1) => :southwest
+      (-1, 0) => :west
+      (-1, -1) => :northwest
+      else => panic("a turn takes a step to a neighbor to another such step")
+    }
+  }
+}
+
+// A velocity or a force, with y downward.
+pub data Vector { x: F64, y: F64 }
+
+pub Vector is Turnable {
+  fn turned(self, orientation: Orientation) -> Vector {
+    (x, y) = if orientation.swaps_axes { (@y, @x) } else { (@x, @y) }
+    Vector {
+      x: if orientation.flips_x { -x } else { x },
+      y: if orientation.flips_y { -y } else { y },
+    }
+  }
+}
+
+// As a value, an orientation says how a motif with no symmetry of its own is laid in its cell.
+pub Orientation is Turnable {
+  fn turned(self, orientation: Orientation) -> Orientation { @then(orientation) }
+}
+
+pub Optional<T: Turnable> is Turnable {
+  fn turned(self, orientation: Orientation) -> T? { @map(value => value.turned(orientation)) }
+}
+
+// These have no direction.
+pub Bool is Turnable {
+  fn turned(self, _orientation: Orientation) -> Bool { self }
+}
+
+pub Char is Turnable {
+  fn turned(self, _orientation: Orientation) -> Char { self }
+}
+
+pub Text is Turnable {
+  fn turned(self, _orientation: Orientation) -> Text { self }
+}
+
+pub Int is Turnable {
+  fn turned(self, _orientation: Orientation) -> Int { self }
+}
+
+pub i8 is Turnable {
+  fn turned(self, _orientation: Orientation) -> i8 { self }
+}
+
+pub i16 is Turnable {
+  fn turned(self, _orientation: Orientation) -> i16 { self }
+}
+
+pub i32 is Turnable {
+  fn turned(self, _orientation: Orientation) -> i32 { self }
+}
+
+pub u8 is Turnable {
+  fn turned(self, _orientation: Orientation) -> u8 { self }
+}
+
+pub u16 is Turnable {
+  fn turned(self, _orientation: Orientation) -> u16 { self }
+}
+
+pub u32 is Turnable {
+  fn turned(self, _orientation: Orientation) -> u32 { self }
+}
+
+pub u64 is Turnable {
+  fn turned(self, _orientation: Orientation) -> u64 { self }
+}
+
+pub F32 is Turnable {
+  fn turned(self, _orientation: Orientation) -> F32 { self }
+}
+
+pub F64 is Turnable {
+  fn turned(self, _orientation: Orientation) -> F64 { self }
+}
