@@ -1,0 +1,37 @@
+// A grid's size, and how its cells are numbered.
+
+// Cells and their sets are numbered in 32 bits, which halves the memory that a grid needs.
+pub const max_cells = 0xffff_ffff
+
+// x counts columns from the left and y counts rows from the top, both from 0.
+pub data Cell { x: Int, y: Int }
+
+Cell is Shown {
+  fn text(self) -> Text { "({@x}, {@y})" }
+}
+
+pub type Side = Int where 1 <= it <= max_cells
+
+pub data Shape { width: Side, height: Side } where width <= max_cells / height
+
+pub fn Shape.checked(width: Int, height: Int) -> Shape? {
+  if width < 1 or height < 1 or width > max_cells / height { return none }
+  Shape { width, height }
+}
+
+pub fn Shape.cell_count(self) -> Int { @width * @height }
+
+pub fn Shape.has(self, cell: Cell) -> Bool { 0 <= cell.x < @width and 0 <= cell.y < @height }
+
+// A cell's index is its position in reading order: along the first row, and then the next.
+pub fn Shape.index_of(self, cell: Cell) -> Int {
+  require @has(cell)
+
+  cell.y * @width + cell.x
+}
+
+pub fn Shape.cell_at(self, index: Int) -> Cell {
+  require 0 <= index < @cell_count()
+
+  Cell { x: index % @width, y: index / @width }
+}

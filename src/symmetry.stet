@@ -1,0 +1,109 @@
+// The symmetries that a user can declare, and where each one takes a cell.
+
+import ./orientation { Orientation }
+import ./shape { Cell, Shape }
+
+// A mirror has a line that runs along an axis and through a point. A shift goes that many cells to
+// the right and down. Whatever any of them takes past an edge comes back in at the opposite one.
+pub type Symmetry = mirror(Axis, Point) | half_turn(Point) | quarter_turn(Point) | shift(Int, Int)
+
+// The diagonal runs down and to the right, and the antidiagonal up and to the right.
+pub table Axis | reflection: Orientation {
+  vertical     | :vertical_mirror
+  horizontal   | :horizontal_mirror
+  diagonal     | :diagonal_mirror
+  antidiagonal | :antidiagonal_mirror
+}
+
+// The middle of the grid, or a point of the cell at (x, y): its center, its top left corner, or the
+// middle of its left or top edge.
+pub type Point =
+  | middle
+  | cell(Int, Int)
+  | corner(Int, Int)
+  | left_edge(Int, Int)
+  | top_edge(Int, Int)
+
+// Why a symmetry doesn't take each of a grid's cells to another.
+pub type Misfit = needs_square_grid | splits_cells
+
+// A symmetry of one shape of grid, in a form that's the same however it was declared. It turns or
+// flips the grid about its middle, and then slides it to the right and down.
+pub data Motion { shape: Shape, orientation: Orientation, right: Int, down: Int }
+  where 0 <= right < shape.width,
+    0 <= down < shape.height,
+    shape.width == shape.height or not orientation.swaps_axes
+
+pub fn Motion.of(symmetry: Symmetry, shape: Shape) -> Motion fails Misfit {
+  match symmetry {
+    :mirror(axis, point) => around(point, axis.reflection, shape)
+    :half_turn(point) => around(point, :half_turn, shape)
+    :quarter_turn(point) => around(point, :quarter_turn, shape)
+    :shift(right, down) => wrapped(shape, :unchanged, right, down)
+  }
+}
+
+// Returns the index of the cell that the one at `index` is taken to.
+pub fn Motion.image(self, index: Int) -> Int {
+  require 0 <= index < @shape.cell_count()
+
+  @shape.index_of(@moved(@shape.cell_at(index)))
+}
+
+pub fn Motion.inverse(self) -> Motion {
+  back = @orientation.inverse()
+  (right, down) = back.apply(-@right, -@down)
+  wrapped(@shape, back, right, down)
+}
+
+fn Motion.moved(self, cell: Cell) -> Cell {
+  require @shape.has(cell)
+
+  (x, y) = if @orientation.swaps_axes { (cell.y, cell.x) } else { (cell.x, cell.y) }
+  Cell {
+    x: along_axis(x, @orientation.flips_x, @right, @shape.width),
+    y: along_axis(y, @orientation.flips_y, @down, @shape.height),
+  }
+}
+
+fn along_axis(position: Int, is_flipped: Bool, slide: Int, length: Int) -> Int {
+  slid = (if is_flipped { length - 1 - position } else { position }) + slide
+  if slid < length { slid } else { slid - length }
+}
+
+// Turning about a point is the same as turning about the middle, and then sliding that point back
+// to where it was.
+fn around(point: Point, orientation: Orientation, shape: Shape) -> Motion fails Misfit {
+  if orientation.swaps_axes and shape.width != shape.height { fail :needs_square_grid }
+
+  (x, y) = half_cells_from_middle(point, shape)
+  (turned_x, turned_y) = orientation.apply(x, y)
+  if (x - turned_x) % 2 != 0 or (y - turned_y) % 2 != 0 { fail :splits_cells }
+  wrapped(shape, orientation, (x - turned_x) / 2, (y - turned_y) / 2)
+}
+
+fn half_cells_from_middle(point: Point, shape: Shape) -> (Int, Int) {
+  (x, y, halves_right, halves_down) = match point {
+    :middle => return (0, 0)
+    :cell(x, y) => (x, y, 1, 1)
+    :corner(x, y) => (x, y, 0, 0)
+    :left_edge(x, y) => (x, y, 0, 1)
+    :top_edge(x, y) => (x, y, 1, 0)
+  }
+
+  (
+    2 * x.floor_mod(shape.width) + halves_right - shape.width,
+    2 * y.floor_mod(shape.height) + halves_down - shape.height,
+  )
+}
+
+fn wrapped(shape: Shape, orientation: Orientation, right: Int, down: Int) -> Motion {
+  require shape.width == shape.height or not orientation.swaps_axes
+
+  Motion {
+    shape,
+    orientation,
+    right: right.floor_mod(shape.width),
+    down: down.floor_mod(shape.height),
+  }
+}
