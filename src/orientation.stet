@@ -44,3 +44,16 @@ pub fn Orientation.inverse(self) -> Orientation {
     else => self
   }
 }
+
+// A grid has one of these for each value that it stores, so it's a byte and not a Set.
+pub type OrientationSet { bits: u8 }
+
+pub fn OrientationSet.empty() -> OrientationSet { OrientationSet { bits: 0 } }
+
+pub fn OrientationSet.has(self, orientation: Orientation) -> Bool {
+  (@bits & bit_of(orientation)) != 0
+}
+
+pub fn OrientationSet.add(edit self, orientation: Orientation) { @bits |= bit_of(orientation) }
+
+fn bit_of(orientation: Orientation) -> u8 { u8(1) << Int(orientation) }

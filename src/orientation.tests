@@ -14,3 +14,9 @@ test "an inverse undoes its orientation" {
   orientation = each(Orientation.all)
   expect orientation.then(orientation.inverse()) == :unchanged
 }
+
+test "a set has just what was added to it" (added: List<Orientation>) {
+  var set = OrientationSet.empty()
+  for orientation in added { set.add(orientation) }
+  expect Orientation.all.all(orientation => set.has(orientation) == added.has(orientation))
+}
