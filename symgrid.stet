@@ -1,11 +1,104 @@
-// A grid that stores one value for each set of cells that its mirrors, turns and shifts relate.
+// A grid that stores one value for each set of cells that its mirrors, turns and shifts relate, so
+// that a write appears in all the matching places. A call that fails changes nothing.
 
 pub module
 
-import ./src/orientation
+import ./src/layout { CellSet, Layout }
+import ./src/orientation as orientations
+import ./src/problem as problems
+import ./src/shape as shapes { Shape }
+import ./src/symmetry as symmetries { Motion }
 import ./src/turnable
 
-pub type Orientation = orientation.Orientation
+pub type Cell = shapes.Cell
+pub type Symmetry = symmetries.Symmetry
+pub type Axis = symmetries.Axis
+pub type Point = symmetries.Point
+pub type Misfit = symmetries.Misfit
+pub type Problem = problems.Problem
+
+pub trait Turnable = turnable.Turnable
+pub type Orientation = orientations.Orientation
 pub type Arrow = turnable.Arrow
 pub type Vector = turnable.Vector
-pub trait Turnable = turnable.Turnable
+
+pub type Grid<T: Turnable> {
+  pub readonly declared: List<Symmetry>,
+  layout: Frozen<Layout>,  // Copies of a grid share this, so an undo history holds only values.
+  values: List<T>,         // One for each of the layout's sets.
+}
+
+// Makes a grid by asking for the value of each set's first cell, in reading order.
+pub fn Grid.generate(
+  width: Int,
+  height: Int,
+  declared: [Symmetry],
+  value_at: fn(Cell) -> T,
+) -> Grid<T> fails Problem {
+  shape = Shape.checked(width, height) else fail :bad_size(width, height)
+  layout = layout_for(shape, declared)
+  var values = List<T>()
+  for set in layout.sets {
+    cell = shape.cell_at(set.first)
+    value = value_at(cell)
+    check_value(value, set, cell)
+    values.push(value)
+  }
+
+  Grid { declared: copy declared, layout: Frozen.of(layout), values }
+}
+
+pub fn Grid.width(self) -> Int { @layout.shape.width }
+
+pub fn Grid.height(self) -> Int { @layout.shape.height }
+
+// How many values are stored, which is one for each set of matching cells.
+pub fn Grid.stored_count(self) -> Int { @values.size }
+
+// Returns what a cell shows, or none if it's outside the grid.
+pub fn Grid.get(self, x: Int, y: Int) -> T? {
+  cell = Cell { x, y }
+  if @layout.shape.has(cell) { some(@shown_at(@layout.shape.index_of(cell))) } else { none }
+}
+
+// Makes a cell show the value, and each matching cell show it turned to suit.
+pub fn Grid.set(edit self, x: Int, y: Int, value: T) fails Problem {
+  cell = Cell { x, y }
+  if not @layout.shape.has(cell) { fail :outside(cell) }
+
+  place = @layout.places[@layout.shape.index_of(cell)]
+  stored = value.turned(place.orientation.inverse())
+  check_value(stored, @layout.sets[place.set], cell)
+  @values[place.set] = stored
+}
+
+// Returns the expanded grid, from the top row down.
+pub fn Grid.rows(self) -> List<List<T>> {
+  List.filled_by(@height(), y => {
+    List.filled_by(@width(), x => @shown_at(@layout.shape.index_of(Cell { x, y })))
+  })
+}
+
+// Whether a value keeps Turnable's rules. Call it from the tests of a type of your own.
+pub fn turns_consistently<T: Turnable>(value: T) -> Bool { turnable.turns_consistently(value) }
+
+fn Grid.shown_at(self, index: Int) -> T {
+  place = @layout.places[index]
+  @values[place.set].turned(place.orientation)
+}
+
+fn layout_for(shape: Shape, declared: [Symmetry]) -> Layout fails Problem {
+  var motions = List<Motion>()
+  for symmetry in declared { motions.push(motion_for(symmetry, shape)) }
+  Layout.new(shape, motions)
+}
+
+fn motion_for(symmetry: Symmetry, shape: Shape) -> Motion fails Problem {
+  Motion.of(symmetry, shape) catch misfit { fail :does_not_fit(symmetry, misfit) }
+}
+
+// Fails unless the value can be stored for the set. The cell is the one to blame.
+fn check_value<T: Turnable>(stored: T, set: CellSet, cell: Cell) fails Problem {
+  if turnable.holds_nan(stored) { fail :not_a_number(cell) }
+  if not turnable.is_fixed_by(stored, set.fixed_by) { fail :value_not_symmetric(cell) }
+}

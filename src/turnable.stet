@@ -1,7 +1,7 @@
 // How values look after a turn or a flip.
 
 import type_parts { Optional }
-import ./orientation { Orientation }
+import ./orientation { Orientation, OrientationSet }
 
 // What a grid can hold. Turning by `a` and then by `b` has to be the same as turning by
 // `a.then(b)`, and `:unchanged` has to change nothing. `turns_consistently` tests that.
@@ -9,12 +9,20 @@ pub trait Turnable: Owned + Copy + Equal {
   turned(self, orientation: Orientation) -> Self uses nothing
 }
 
-// Whether a value keeps Turnable's rules. Call it from the tests of a type of your own.
 pub fn turns_consistently<T: Turnable>(value: T) -> Bool {
   value.turned(:unchanged) == value and Orientation.all.all(first => {
     Orientation.all.all(second => {
       value.turned(first).turned(second) == value.turned(first.then(second))
     })
+  })
+}
+
+// A NaN is the one value that isn't equal to itself.
+pub fn holds_nan<T: Turnable>(value: T) -> Bool { value != value }
+
+pub fn is_fixed_by<T: Turnable>(value: T, orientations: OrientationSet) -> Bool {
+  Orientation.all.all(orientation => {
+    not orientations.has(orientation) or value.turned(orientation) == value
   })
 }
 

@@ -1,0 +1,26 @@
+// Why a call was refused.
+
+import ./shape { Cell, max_cells }
+import ./symmetry { Misfit, Symmetry }
+
+pub type Problem =
+  | bad_size(Int, Int)  // The width and the height.
+  | does_not_fit(Symmetry, Misfit)
+  | outside(Cell)
+  | value_not_symmetric(Cell)  // The cell is on a mirror line or a turning center.
+  | not_a_number(Cell)
+
+Problem is Shown {
+  fn text(self) -> Text {
+    match self {
+      :bad_size(width, height) =>
+        "a grid can't be {width} by {height}, since it has from 1 to {max_cells} cells"
+      :does_not_fit(symmetry, :needs_square_grid) => "{symmetry} needs a square grid"
+      :does_not_fit(symmetry, :splits_cells) => "{symmetry} would take cells to between cells"
+      :outside(cell) => "{cell} is outside the grid"
+      :value_not_symmetric(cell) =>
+        "{cell} is on a mirror line or a turning center, which would change that value"
+      :not_a_number(cell) => "the value for {cell} holds a NaN, which no cell could agree with"
+    }
+  }
+}

@@ -1,0 +1,99 @@
+import symgrid { Arrow, Cell, Grid, Orientation, Symmetry, Turnable, Vector }
+
+fn no_arrows(width: Int, height: Int, declared: [Symmetry]) -> Grid<Arrow?> {
+  Grid<Arrow?>.generate(width, height, declared, _ => none)
+}
+
+test "a write appears in every matching cell" {
+  var grid = Grid<Int>.generate(6, 2, [:shift(3, 0), :mirror(:horizontal, :middle)], _ => 0)
+  grid.set(4, 1, 7)
+  expect grid.rows() == [[0, 7, 0, 0, 7, 0], [0, 7, 0, 0, 7, 0]]
+  expect grid.stored_count() == 3
+}
+
+test "arrows are turned to suit each cell" {
+  var grid = no_arrows(2, 2, [:quarter_turn(:middle)])
+  grid.set(1, 1, :west)
+  expect grid.rows() == [[:east, :south], [:north, :west]]
+}
+
+test "a cell on a mirror line takes only an arrow along that line" {
+  var grid = no_arrows(3, 1, [:mirror(:vertical, :middle)])
+  grid.set(1, 0, :south)
+  expect grid.set(1, 0, :east) fails :value_not_symmetric(Cell { x: 1, y: 0 })
+  expect grid.rows() == [[none, :south, none]]
+}
+
+test "a turning center takes no arrow at all" {
+  var grid = no_arrows(3, 3, [:half_turn(:middle)])
+  expect grid.set(1, 1, each(Arrow.all)) fails :value_not_symmetric(_)
+  grid.set(1, 1, none)
+}
+
+test "a vector on a mirror line may have a zero of either sign" {
+  still = Vector { x: 0.0, y: 0.0 }
+  var grid = Grid<Vector>.generate(3, 1, [:mirror(:vertical, :middle)], _ => still)
+  grid.set(1, 0, Vector { x: each(0.0, -0.0), y: 2.0 })
+  expect grid.get(1, 0) == Vector { x: 0.0, y: 2.0 }
+}
+
+test "a NaN is refused" {
+  var grid = Grid<F64>.generate(2, 1, [], _ => 0.0)
+  expect grid.set(1, 0, 0.0 / 0.0) fails :not_a_number(Cell { x: 1, y: 0 })
+  expect Grid<F64>.generate(2, 1, [], _ => 0.0 / 0.0) fails :not_a_number(Cell { x: 0, y: 0 })
+}
+
+test "generate asks once for each set, and checks the answers" {
+  mirror = Symmetry.mirror(:vertical, :middle)
+  var asked = List<Int>()
+  grid = Grid<Arrow>.generate(4, 1, [mirror], cell => {
+    asked.push(cell.x)
+    :east
+  })
+
+  expect asked == [0, 1] and grid.rows() == [[:east, :east, :west, :west]]
+  expect Grid<Arrow>.generate(3, 1, [mirror], _ => :east) fails :value_not_symmetric(Cell {
+    x: 1,
+    y: 0,
+  })
+}
+
+test "a cell outside the grid can't be read or written" {
+  var grid = Grid<Int>.generate(3, 2, [:shift(1, 1)], _ => 0)
+  (x, y) = each((3, 0), (0, 2), (-1, 0), (0, -1), (Int.max_value(), Int.min_value()))
+  expect grid.get(x, y) is none
+  expect grid.set(x, y, 1) fails :outside(_)
+}
+
+test "a grid isn't made with a bad size or a symmetry that doesn't fit" {
+  expect no_arrows(0, 4, []) fails :bad_size(0, 4)
+  expect no_arrows(3, 2, [:quarter_turn(:middle)]) fails :does_not_fit(
+    :quarter_turn(:middle),
+    :needs_square_grid,
+  )
+}
+
+test "a copy of a grid keeps its own values" {
+  var grid = Grid<Int>.generate(2, 1, [:shift(1, 0)], _ => 0)
+  before = grid
+  grid.set(0, 0, 1)
+  expect before.rows() == [[0, 0]] and grid.rows() == [[1, 1]]
+}
+
+type Tile = floor | conveyor(Arrow)
+
+Tile is Turnable {
+  fn turned(self, orientation: Orientation) -> Tile {
+    match self {
+      :floor => :floor
+      :conveyor(arrow) => :conveyor(arrow.turned(orientation))
+    }
+  }
+}
+
+test "a grid holds a type of the user's own" {
+  expect symgrid.turns_consistently(Tile.conveyor(:north))
+  var grid = Grid<Tile>.generate(2, 1, [:half_turn(:middle)], _ => :floor)
+  grid.set(0, 0, :conveyor(:north))
+  expect grid.get(1, 0) == :conveyor(:south)
+}
