@@ -1,0 +1,126 @@
+// A slow model that knows nothing of orientations or stored values. A cell is six units wide, and
+// has eight dots, each a knight's move from its center. A picture is the dots that are inked, and a
+// symmetry is plain geometry on those.
+
+import symgrid { Cell, Orientation, Point, Symmetry, Turnable }
+
+const dot_offsets = [(2, 1), (1, 2), (-1, 2), (-2, 1), (-2, -1), (-1, -2), (1, -2), (2, -1)]
+
+// A bit for each dot of a cell. Whichever turns and flips a cell must ignore, some motifs do.
+pub data Motif { ink: u8 }
+
+pub Motif is Turnable {
+  fn turned(self, orientation: Orientation) -> Motif {
+    var ink: u8 = 0
+    for bit, (x, y) in dot_offsets {
+      to = dot_offsets.find(orientation.apply(x, y)) else panic("a dot turns to a dot")
+      if @has(bit) { ink |= u8(1) << to }
+    }
+
+    Motif { ink }
+  }
+}
+
+fn Motif.has(self, bit: Int) -> Bool { ((@ink >> bit) & 1) == 1 }
+
+data Dot { x: Int, y: Int }
+
+fn dots_of(cell: Cell) -> List<Dot> {
+  dot_offsets.map(((x, y)) => Dot { x: 6 * cell.x + 3 + x, y: 6 * cell.y + 3 + y })
+}
+
+pub type Model { width: Int, height: Int, pub declared: List<Symmetry>, inked: Set<Dot> }
+
+pub fn Model.blank(width: Int, height: Int) -> Model {
+  Model { width, height, declared: [], inked: Set() }
+}
+
+pub fn Model.cells(self) -> List<Cell> {
+  List.filled_by(@width * @height, i => Cell { x: i % @width, y: i / @width })
+}
+
+pub fn Model.rows(self) -> List<List<Motif>> {
+  List.filled_by(@height, y => List.filled_by(@width, x => @motif_at(Cell { x, y })))
+}
+
+fn Model.motif_at(self, cell: Cell) -> Motif {
+  var ink: u8 = 0
+  for bit, dot in dots_of(cell) {
+    if @inked.has(dot) { ink |= u8(1) << bit }
+  }
+
+  Motif { ink }
+}
+
+// Whether the symmetry takes the grid to itself, and the center of a cell to the center of a cell.
+pub fn Model.fits(self, symmetry: Symmetry) -> Bool {
+  needs_square = symmetry is :quarter_turn(_) | :mirror(:diagonal | :antidiagonal, _)
+  center = @image(symmetry, Dot { x: 3, y: 3 })
+  (@width == @height or not needs_square) and center.x % 6 == 3 and center.y % 6 == 3
+}
+
+// Inks or clears each of a cell's dots, and all that match them. Returns false, and does nothing,
+// if some dot would have to be both.
+pub fn Model.write(edit self, cell: Cell, motif: Motif) -> Bool {
+  var inked = Set<Dot>(), cleared = Set<Dot>()
+  for bit, dot in dots_of(cell) {
+    if motif.has(bit) { inked.extend(@matching(dot)) } else { cleared.extend(@matching(dot)) }
+  }
+
+  if inked.has_any(cleared) { return false }
+  @inked = @inked.union(inked).difference(cleared)
+  true
+}
+
+// The sets of matching cells, all in reading order.
+pub fn Model.sets(self) -> List<List<Cell>> {
+  var sets = List<List<Cell>>()
+  for cell in @cells() {
+    if sets.any(set => set.has(cell)) { continue }
+    reached = @matching(dots_of(cell)[0]).map(dot => Cell { x: dot.x / 6, y: dot.y / 6 })
+    sets.push(@cells().filter(other => reached.has(other)))
+  }
+
+  sets
+}
+
+// Each dot that the declared symmetries lead to from this one.
+fn Model.matching(self, dot: Dot) -> List<Dot> {
+  var found: List<Dot> = [dot], done = 0
+  while done < found.size {
+    for symmetry in @declared { found.push_unique(@image(symmetry, found[done])) }
+    done += 1
+  }
+
+  found
+}
+
+fn Model.image(self, symmetry: Symmetry, dot: Dot) -> Dot {
+  pivot = match symmetry {
+    :mirror(_, point) | :half_turn(point) | :quarter_turn(point) => @position(point)
+    :shift(_, _) => Dot { x: 0, y: 0 }
+  }
+
+  (x, y) = (dot.x - pivot.x, dot.y - pivot.y)
+  (to_x, to_y) = match symmetry {
+    :mirror(:vertical, _) => (-x, y)
+    :mirror(:horizontal, _) => (x, -y)
+    :mirror(:diagonal, _) => (y, x)
+    :mirror(:antidiagonal, _) => (-y, -x)
+    :half_turn(_) => (-x, -y)
+    :quarter_turn(_) => (-y, x)
+    :shift(right, down) => (x + 6 * right, y + 6 * down)
+  }
+
+  Dot { x: (pivot.x + to_x).floor_mod(6 * @width), y: (pivot.y + to_y).floor_mod(6 * @height) }
+}
+
+fn Model.position(self, point: Point) -> Dot {
+  match point {
+    :middle => Dot { x: 3 * @width, y: 3 * @height }
+    :cell(x, y) => Dot { x: 6 * x + 3, y: 6 * y + 3 }
+    :corner(x, y) => Dot { x: 6 * x, y: 6 * y }
+    :left_edge(x, y) => Dot { x: 6 * x, y: 6 * y + 3 }
+    :top_edge(x, y) => Dot { x: 6 * x + 3, y: 6 * y }
+  }
+}

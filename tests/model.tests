@@ -1,0 +1,57 @@
+// Takes the same random steps in a grid and in the model.
+
+import random
+import symgrid { Axis, Cell, Grid, Point, Symmetry }
+import ./dots { Model, Motif }
+
+fn any_symmetry(edit rng: random.Rng) -> Symmetry {
+  (x, y) = (rng.below(17) - 8, rng.below(17) - 8)
+  points: List<Point> = [:middle, :cell(x, y), :corner(x, y), :left_edge(x, y), :top_edge(x, y)]
+  point = points[rng.below(points.size)]
+  match rng.below(8) {
+    0 => :half_turn(point)
+    1 => :quarter_turn(point)
+    2 | 3 => :shift(x, y)
+    else => :mirror(Axis.all[rng.below(4)], point)
+  }
+}
+
+// Half of these have some symmetry, so that cells on mirror lines often accept them.
+fn any_motif(edit rng: random.Rng) -> Motif {
+  symmetric: List<u8> = [0x00, 0xff, 0x55, 0x99, 0x66, 0x33, 0x11, 0x81, 0x09, 0x03, 0x06]
+  Motif { ink: if rng.below(2) == 0 { symmetric[rng.below(11)] } else { u8(rng.below(256)) } }
+}
+
+fn write(edit grid: Grid<Motif>, edit model: Model, edit rng: random.Rng) {
+  cell = Cell { x: rng.below(grid.width()), y: rng.below(grid.height()) }
+  motif = any_motif(edit rng)
+  if model.write(cell, motif) {
+    grid.set(cell.x, cell.y, motif)
+    expect grid.get(cell.x, cell.y) == motif
+  } else {
+    expect grid.set(cell.x, cell.y, motif) fails :value_not_symmetric(_)
+  }
+}
+
+fn expect_same(grid: Grid<Motif>, model: Model) {
+  expect grid.rows() == model.rows()
+  expect grid.declared == model.declared
+  expect grid.stored_count() == model.sets().size
+}
+
+test "a grid agrees with the model" (seed: u64) {
+  var rng = random.new(seed)
+  width = 1 + rng.below(6)
+  height = if rng.below(2) == 0 { width } else { 1 + rng.below(6) }
+  var model = Model.blank(width, height)
+  for _ in 0..rng.below(4) {
+    symmetry = any_symmetry(edit rng)
+    if model.fits(symmetry) { model.declared.push_unique(symmetry) }
+  }
+
+  var grid = Grid<Motif>.generate(width, height, model.declared, _ => Motif { ink: 0 })
+  for _ in 0..12 {
+    write(edit grid, edit model, edit rng)
+    expect_same(grid, model)
+  }
+}
