@@ -5,6 +5,7 @@ pub module
 
 import ./src/layout { CellSet, Layout }
 import ./src/orientation as orientations
+import ./src/picture as pictures
 import ./src/problem as problems
 import ./src/shape as shapes { Shape }
 import ./src/symmetry as symmetries { Motion }
@@ -16,6 +17,7 @@ pub type Axis = symmetries.Axis
 pub type Point = symmetries.Point
 pub type Misfit = symmetries.Misfit
 pub type Problem = problems.Problem
+pub type Conflict = problems.Conflict
 
 pub trait Turnable = turnable.Turnable
 pub type Orientation = orientations.Orientation
@@ -26,6 +28,28 @@ pub type Grid<T: Turnable> {
   pub readonly declared: List<Symmetry>,
   layout: Frozen<Layout>,  // Copies of a grid share this, so an undo history holds only values.
   values: List<T>,         // One for each of the layout's sets.
+}
+
+// Makes a grid that shows `blank` in every cell. If the symmetries would turn that value, it fails
+// with the conflicts, so a grid of arrows usually holds `Arrow?` and starts with none.
+pub fn Grid.new(width: Int, height: Int, blank: T, declared: [Symmetry] = []) -> Grid<T>
+    fails Problem {
+  shape = Shape.checked(width, height) else fail :bad_size(width, height)
+  from_picture(List.filled(shape.cell_count(), blank), shape, declared)
+}
+
+// Imports a full grid, from the top row down. If it lacks a declared symmetry, this fails with the
+// conflicts.
+pub fn Grid.from_rows(rows: [List<T>], declared: [Symmetry] = []) -> Grid<T> fails Problem {
+  width = rows.first()?.size else 0
+  if rows.find_where(row => row.size != width) is some(y) { fail :ragged_row(y) }
+  shape = Shape.checked(width, rows.size) else fail :bad_size(width, rows.size)
+  picture = List.filled_by(shape.cell_count(), index => {
+    cell = shape.cell_at(index)
+    rows[cell.y][cell.x]
+  })
+
+  from_picture(picture, shape, declared)
 }
 
 // Makes a grid by asking for the value of each set's first cell, in reading order.
@@ -79,12 +103,45 @@ pub fn Grid.rows(self) -> List<List<T>> {
   })
 }
 
+// Declares another symmetry. If the grid doesn't have it, this fails with the conflicts.
+pub fn Grid.add(edit self, symmetry: Symmetry) fails Problem {
+  if @declared.has(symmetry) { return }
+  self = from_picture(@picture(), @layout.shape, @declared + [symmetry])
+}
+
+// Returns the conflicts that `add` would fail with, in the order of their first cells.
+pub fn Grid.conflicts(self, symmetry: Symmetry) -> List<Conflict> fails Problem {
+  pictures.conflicts(@picture(), layout_for(@layout.shape, @declared + [symmetry]))
+}
+
 // Whether a value keeps Turnable's rules. Call it from the tests of a type of your own.
 pub fn turns_consistently<T: Turnable>(value: T) -> Bool { turnable.turns_consistently(value) }
 
 fn Grid.shown_at(self, index: Int) -> T {
   place = @layout.places[index]
   @values[place.set].turned(place.orientation)
+}
+
+fn Grid.picture(self) -> List<T> {
+  List.filled_by(@layout.places.size, index => @shown_at(index))
+}
+
+fn from_picture<T: Turnable>(picture: [T], shape: Shape, declared: [Symmetry]) -> Grid<T>
+    fails Problem {
+  require picture.size == shape.cell_count()
+
+  if picture.find_where(value => turnable.holds_nan(value)) is some(index) {
+    fail :not_a_number(shape.cell_at(index))
+  }
+
+  layout = layout_for(shape, declared)
+  conflicts = pictures.conflicts(picture, layout)
+  if not conflicts.is_empty() { fail :conflicts(conflicts) }
+  Grid {
+    declared: copy declared,
+    values: pictures.pack(picture, layout),
+    layout: Frozen.of(layout),
+  }
 }
 
 fn layout_for(shape: Shape, declared: [Symmetry]) -> Layout fails Problem {

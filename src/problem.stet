@@ -3,24 +3,35 @@
 import ./shape { Cell, max_cells }
 import ./symmetry { Misfit, Symmetry }
 
+// Cells that the symmetries would make share a value, but that don't agree. A cell on a mirror line
+// or a turning center can disagree with itself, so there may be just one. They're in reading order.
+pub data Conflict { cells: List<Cell> }
+
 pub type Problem =
   | bad_size(Int, Int)  // The width and the height.
+  | ragged_row(Int)
   | does_not_fit(Symmetry, Misfit)
   | outside(Cell)
   | value_not_symmetric(Cell)  // The cell is on a mirror line or a turning center.
   | not_a_number(Cell)
+  | conflicts(List<Conflict>)
 
 Problem is Shown {
   fn text(self) -> Text {
     match self {
       :bad_size(width, height) =>
         "a grid can't be {width} by {height}, since it has from 1 to {max_cells} cells"
+      :ragged_row(y) => "row {y} isn't as long as row 0"
       :does_not_fit(symmetry, :needs_square_grid) => "{symmetry} needs a square grid"
       :does_not_fit(symmetry, :splits_cells) => "{symmetry} would take cells to between cells"
       :outside(cell) => "{cell} is outside the grid"
       :value_not_symmetric(cell) =>
         "{cell} is on a mirror line or a turning center, which would change that value"
       :not_a_number(cell) => "the value for {cell} holds a NaN, which no cell could agree with"
+      :conflicts(conflicts) => {
+        count = conflicts.sum(conflict => conflict.cells.size)
+        "the symmetry doesn't hold at {count.with_noun("cell", "cells")}"
+      }
     }
   }
 }

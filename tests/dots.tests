@@ -84,6 +84,13 @@ pub fn Model.sets(self) -> List<List<Cell>> {
   sets
 }
 
+// The sets in which some dot is inked, and one that matches it isn't.
+pub fn Model.torn_sets(self) -> List<List<Cell>> {
+  @sets().filter(set => set.flat_map(cell => dots_of(cell)).any(dot => {
+    @matching(dot).any(other => @inked.has(other) != @inked.has(dot))
+  }))
+}
+
 // Each dot that the declared symmetries lead to from this one.
 fn Model.matching(self, dot: Dot) -> List<Dot> {
   var found: List<Dot> = [dot], done = 0

@@ -1,7 +1,7 @@
 // Takes the same random steps in a grid and in the model.
 
 import random
-import symgrid { Axis, Cell, Grid, Point, Symmetry }
+import symgrid { Axis, Cell, Conflict, Grid, Point, Symmetry }
 import ./dots { Model, Motif }
 
 fn any_symmetry(edit rng: random.Rng) -> Symmetry {
@@ -33,8 +33,27 @@ fn write(edit grid: Grid<Motif>, edit model: Model, edit rng: random.Rng) {
   }
 }
 
+fn add(edit grid: Grid<Motif>, edit model: Model, symmetry: Symmetry) {
+  if not model.fits(symmetry) {
+    expect grid.add(symmetry) fails :does_not_fit(_, _)
+    return
+  }
+
+  var stricter = model
+  stricter.declared.push_unique(symmetry)
+  conflicts = stricter.torn_sets().map(cells => Conflict { cells })
+  expect grid.conflicts(symmetry) == conflicts
+  if conflicts.is_empty() {
+    grid.add(symmetry)
+    model = stricter
+  } else {
+    expect grid.add(symmetry) fails :conflicts(listed) and listed == conflicts
+  }
+}
+
 fn expect_same(grid: Grid<Motif>, model: Model) {
   expect grid.rows() == model.rows()
+  expect Grid<Motif>.from_rows(model.rows(), model.declared).rows() == model.rows()
   expect grid.declared == model.declared
   expect grid.stored_count() == model.sets().size
 }
@@ -51,7 +70,11 @@ test "a grid agrees with the model" (seed: u64) {
 
   var grid = Grid<Motif>.generate(width, height, model.declared, _ => Motif { ink: 0 })
   for _ in 0..12 {
-    write(edit grid, edit model, edit rng)
+    match rng.below(3) {
+      0 => add(edit grid, edit model, any_symmetry(edit rng))
+      else => write(edit grid, edit model, edit rng)
+    }
+
     expect_same(grid, model)
   }
 }
