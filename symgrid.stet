@@ -114,6 +114,28 @@ pub fn Grid.conflicts(self, symmetry: Symmetry) -> List<Conflict> fails Problem 
   pictures.conflicts(@picture(), layout_for(@layout.shape, @declared + [symmetry]))
 }
 
+// Stops keeping a declared symmetry. Every cell shows what it did before. The symmetry may be
+// worded differently, as `:shift(-2, 0)` is for `:shift(2, 0)`, and every wording of it is dropped.
+pub fn Grid.relax(edit self, symmetry: Symmetry) fails Problem {
+  shape = @layout.shape
+  kept = @declared.filter(other => not symmetries.is_same(other, symmetry, shape))
+  if kept.size == @declared.size { fail :not_declared(symmetry) }
+
+  layout = layout_for(shape, kept)
+  self = Grid {
+    declared: kept,
+    values: pictures.pack(@picture(), layout),
+    layout: Frozen.of(layout),
+  }
+}
+
+// Whether every write will keep a symmetry, because it's declared or follows from those that are.
+// Two mirrors at right angles enforce a half turn, for example, even after that's been relaxed.
+pub fn Grid.enforces(self, symmetry: Symmetry) -> Bool {
+  motion = Motion.of(symmetry, @layout.shape) catch _ { return false }
+  @layout.enforces(motion)
+}
+
 // Whether a value keeps Turnable's rules. Call it from the tests of a type of your own.
 pub fn turns_consistently<T: Turnable>(value: T) -> Bool { turnable.turns_consistently(value) }
 

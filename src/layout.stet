@@ -37,6 +37,19 @@ pub fn Layout.new(shape: Shape, declared: [Motion]) -> Layout {
   Layout { shape, motions, places, sets }
 }
 
+// Whether every grid with this layout has the symmetry, whatever its values are.
+pub fn Layout.enforces(self, motion: Motion) -> Bool {
+  require motion.shape == @shape
+
+  for index, from in @places {
+    to = @places[motion.image(index)]
+    difference = from.orientation.then(motion.orientation).then(to.orientation.inverse())
+    if to.set != from.set or not @sets[to.set].fixed_by.generates(difference) { return false }
+  }
+
+  true
+}
+
 fn with_inverses(declared: [Motion]) -> List<Motion> {
   var motions = List<Motion>()
   for motion in declared {

@@ -56,4 +56,21 @@ pub fn OrientationSet.has(self, orientation: Orientation) -> Bool {
 
 pub fn OrientationSet.add(edit self, orientation: Orientation) { @bits |= bit_of(orientation) }
 
+// Whether some sequence of the set's orientations, which may be empty, has the effect of this one.
+pub fn OrientationSet.generates(self, wanted: Orientation) -> Bool {
+  if wanted is :unchanged or @has(wanted) { return true }
+
+  // Among a square's orientations, four steps reach all that any number of steps can.
+  var reached = OrientationSet { bits: bit_of(:unchanged) }
+  for _ in 0..4 {
+    for from in Orientation.all {
+      for step in Orientation.all {
+        if reached.has(from) and @has(step) { reached.add(from.then(step)) }
+      }
+    }
+  }
+
+  reached.has(wanted)
+}
+
 fn bit_of(orientation: Orientation) -> u8 { u8(1) << Int(orientation) }

@@ -20,3 +20,17 @@ test "a set has just what was added to it" (added: List<Orientation>) {
   for orientation in added { set.add(orientation) }
   expect Orientation.all.all(orientation => set.has(orientation) == added.has(orientation))
 }
+
+test "a set generates each product of its members, and nothing else" {
+  set = OrientationSet { bits: u8(each(0..256)) }
+  var products: List<Orientation> = [:unchanged], done = 0
+  while done < products.size {
+    for step in Orientation.all {
+      if set.has(step) { products.push_unique(products[done].then(step)) }
+    }
+
+    done += 1
+  }
+
+  expect Orientation.all.all(orientation => set.generates(orientation) == products.has(orientation))
+}

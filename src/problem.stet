@@ -15,6 +15,7 @@ pub type Problem =
   | value_not_symmetric(Cell)  // The cell is on a mirror line or a turning center.
   | not_a_number(Cell)
   | conflicts(List<Conflict>)
+  | not_declared(Symmetry)
 
 Problem is Shown {
   fn text(self) -> Text {
@@ -28,6 +29,7 @@ Problem is Shown {
       :value_not_symmetric(cell) =>
         "{cell} is on a mirror line or a turning center, which would change that value"
       :not_a_number(cell) => "the value for {cell} holds a NaN, which no cell could agree with"
+      :not_declared(symmetry) => "{symmetry} isn't one of the grid's declared symmetries"
       :conflicts(conflicts) => {
         count = conflicts.sum(conflict => conflict.cells.size)
         "the symmetry doesn't hold at {count.with_noun("cell", "cells")}"

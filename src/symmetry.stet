@@ -56,6 +56,13 @@ pub fn Motion.inverse(self) -> Motion {
   wrapped(@shape, back, right, down)
 }
 
+// Whether two symmetries that fit a shape move its cells alike, or one undoes the other.
+pub fn is_same(a: Symmetry, b: Symmetry, shape: Shape) -> Bool {
+  first = Motion.of(a, shape) catch _ { return false }
+  second = Motion.of(b, shape) catch _ { return false }
+  first == second or first == second.inverse()
+}
+
 fn Motion.moved(self, cell: Cell) -> Cell {
   require @shape.has(cell)
 

@@ -91,6 +91,21 @@ pub fn Model.torn_sets(self) -> List<List<Cell>> {
   }))
 }
 
+pub fn Model.enforces(self, symmetry: Symmetry) -> Bool {
+  @fits(symmetry) and @dots().all(dot => @matching(dot).has(@image(symmetry, dot)))
+}
+
+// Drops each declared symmetry that does or undoes what this one does.
+pub fn Model.relax(edit self, symmetry: Symmetry) {
+  @declared = @declared.filter(other => {
+    does = @dots().all(dot => @image(other, dot) == @image(symmetry, dot))
+    undoes = @dots().all(dot => @image(other, @image(symmetry, dot)) == dot)
+    not does and not undoes
+  })
+}
+
+fn Model.dots(self) -> List<Dot> { @cells().flat_map(cell => dots_of(cell)) }
+
 // Each dot that the declared symmetries lead to from this one.
 fn Model.matching(self, dot: Dot) -> List<Dot> {
   var found: List<Dot> = [dot], done = 0

@@ -51,6 +51,13 @@ fn add(edit grid: Grid<Motif>, edit model: Model, symmetry: Symmetry) {
   }
 }
 
+fn relax(edit grid: Grid<Motif>, edit model: Model, edit rng: random.Rng) {
+  symmetry = rng.choice(grid.declared) else return
+  grid.relax(symmetry)
+  model.relax(symmetry)
+  expect grid.enforces(symmetry) == model.enforces(symmetry)
+}
+
 fn expect_same(grid: Grid<Motif>, model: Model) {
   expect grid.rows() == model.rows()
   expect Grid<Motif>.from_rows(model.rows(), model.declared).rows() == model.rows()
@@ -70,8 +77,11 @@ test "a grid agrees with the model" (seed: u64) {
 
   var grid = Grid<Motif>.generate(width, height, model.declared, _ => Motif { ink: 0 })
   for _ in 0..12 {
-    match rng.below(3) {
-      0 => add(edit grid, edit model, any_symmetry(edit rng))
+    symmetry = any_symmetry(edit rng)
+    expect grid.enforces(symmetry) == model.enforces(symmetry)
+    match rng.below(6) {
+      0 | 1 => add(edit grid, edit model, symmetry)
+      2 => relax(edit grid, edit model, edit rng)
       else => write(edit grid, edit model, edit rng)
     }
 

@@ -1,0 +1,50 @@
+import symgrid { Arrow, Grid, Symmetry }
+
+const left_right: Symmetry = :mirror(:vertical, :middle)
+const top_bottom: Symmetry = :mirror(:horizontal, :middle)
+
+test "relaxing keeps what each cell shows, and lets the cells part ways" {
+  var grid = Grid<Arrow?>.new(2, 2, none, [left_right, top_bottom])
+  grid.set(0, 0, :southeast)
+  grid.relax(left_right)
+  expect grid.rows() == [[:southeast, :southwest], [:northeast, :northwest]]
+  expect grid.declared == [top_bottom] and grid.stored_count() == 2
+
+  grid.set(0, 0, :north)
+  expect grid.rows() == [[:north, :southwest], [:south, :northwest]]
+}
+
+test "a cell that's no longer on a mirror line takes any value" {
+  var grid = Grid<Arrow?>.new(3, 1, none, [left_right])
+  grid.relax(left_right)
+  grid.set(1, 0, :east)
+  expect grid.rows() == [[none, :east, none]]
+}
+
+test "a symmetry is relaxed however it's worded" {
+  var grid = Grid<Int>.new(6, 1, 0, [:shift(2, 0), left_right, :shift(8, 0)])
+  grid.relax(:shift(-2, 0))
+  expect grid.declared == [left_right]
+  grid.relax(:mirror(:vertical, :corner(3, 0)))
+  expect grid.declared == []
+}
+
+test "only a declared symmetry can be relaxed" {
+  var grid = Grid<Int>.new(4, 2, 0, [left_right, top_bottom])
+  expect grid.relax(:half_turn(:middle)) fails :not_declared(:half_turn(:middle))
+  expect grid.relax(:quarter_turn(:middle)) fails :not_declared(_)
+  expect grid.declared == [left_right, top_bottom]
+}
+
+test "a relaxed symmetry is still enforced if the others imply it" {
+  var grid = Grid<Int>.new(4, 2, 0, [left_right, top_bottom, :half_turn(:middle)])
+  grid.relax(:half_turn(:middle))
+  expect grid.enforces(:half_turn(:middle))
+  grid.relax(top_bottom)
+  expect not grid.enforces(:half_turn(:middle))
+}
+
+test "a quarter turn enforces a half turn, even at its center" {
+  grid = Grid<Int>.new(3, 3, 0, [:quarter_turn(:middle)])
+  expect grid.enforces(:half_turn(:middle)) and not grid.enforces(left_right)
+}
