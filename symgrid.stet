@@ -136,6 +136,28 @@ pub fn Grid.enforces(self, symmetry: Symmetry) -> Bool {
   @layout.enforces(motion)
 }
 
+// Whether the values that the grid shows now have a symmetry, declared or not. It doesn't have one
+// that doesn't fit it.
+pub fn Grid.has_symmetry(self, symmetry: Symmetry) -> Bool {
+  motion = Motion.of(symmetry, @layout.shape) catch _ { return false }
+  for index in 0..@layout.places.size {
+    if @shown_at(motion.image(index)) != @shown_at(index).turned(motion.orientation) {
+      return false
+    }
+  }
+
+  true
+}
+
+// Returns the candidates that the grid has. Any or all of them can be added with no conflict.
+pub fn Grid.symmetries_among(self, candidates: [Symmetry]) -> List<Symmetry> {
+  candidates.filter(symmetry => @has_symmetry(symmetry))
+}
+
+// The mirrors and turns about the middle that fit the grid, and then the shifts along a row or a
+// column that divide it evenly, shortest first.
+pub fn Grid.usual_candidates(self) -> List<Symmetry> { symmetries.usual_candidates(@layout.shape) }
+
 // Whether a value keeps Turnable's rules. Call it from the tests of a type of your own.
 pub fn turns_consistently<T: Turnable>(value: T) -> Bool { turnable.turns_consistently(value) }
 

@@ -56,11 +56,31 @@ pub fn Motion.inverse(self) -> Motion {
   wrapped(@shape, back, right, down)
 }
 
+pub fn fits(symmetry: Symmetry, shape: Shape) -> Bool {
+  _ = Motion.of(symmetry, shape) catch _ { return false }
+  true
+}
+
 // Whether two symmetries that fit a shape move its cells alike, or one undoes the other.
 pub fn is_same(a: Symmetry, b: Symmetry, shape: Shape) -> Bool {
   first = Motion.of(a, shape) catch _ { return false }
   second = Motion.of(b, shape) catch _ { return false }
   first == second or first == second.inverse()
+}
+
+pub fn usual_candidates(shape: Shape) -> List<Symmetry> {
+  var candidates = Axis.all.map(axis => Symmetry.mirror(axis, :middle))
+  candidates.extend([:half_turn(:middle), :quarter_turn(:middle)])
+  candidates.retain(symmetry => fits(symmetry, shape))
+  for right in 1..=shape.width / 2 {
+    if shape.width % right == 0 { candidates.push(:shift(right, 0)) }
+  }
+
+  for down in 1..=shape.height / 2 {
+    if shape.height % down == 0 { candidates.push(:shift(0, down)) }
+  }
+
+  candidates
 }
 
 fn Motion.moved(self, cell: Cell) -> Cell {

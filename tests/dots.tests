@@ -91,6 +91,10 @@ pub fn Model.torn_sets(self) -> List<List<Cell>> {
   }))
 }
 
+pub fn Model.has_symmetry(self, symmetry: Symmetry) -> Bool {
+  @fits(symmetry) and @inked.all(dot => @inked.has(@image(symmetry, dot)))
+}
+
 pub fn Model.enforces(self, symmetry: Symmetry) -> Bool {
   @fits(symmetry) and @dots().all(dot => @matching(dot).has(@image(symmetry, dot)))
 }

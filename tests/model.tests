@@ -61,6 +61,7 @@ fn relax(edit grid: Grid<Motif>, edit model: Model, edit rng: random.Rng) {
 fn expect_same(grid: Grid<Motif>, model: Model) {
   expect grid.rows() == model.rows()
   expect Grid<Motif>.from_rows(model.rows(), model.declared).rows() == model.rows()
+  expect grid.symmetries_among(model.declared) == model.declared
   expect grid.declared == model.declared
   expect grid.stored_count() == model.sets().size
 }
@@ -79,6 +80,7 @@ test "a grid agrees with the model" (seed: u64) {
   for _ in 0..12 {
     symmetry = any_symmetry(edit rng)
     expect grid.enforces(symmetry) == model.enforces(symmetry)
+    expect grid.has_symmetry(symmetry) == model.has_symmetry(symmetry)
     match rng.below(6) {
       0 | 1 => add(edit grid, edit model, symmetry)
       2 => relax(edit grid, edit model, edit rng)
