@@ -103,6 +103,21 @@ pub fn Grid.rows(self) -> List<List<T>> {
   })
 }
 
+// Returns the cells that a write to this one changes, in reading order and including itself. There
+// are none if it's outside the grid.
+pub fn Grid.matching_cells(self, x: Int, y: Int) -> List<Cell> {
+  shape = @layout.shape
+  cell = Cell { x, y }
+  if not shape.has(cell) { return [] }
+  @layout.cells_with(shape.index_of(cell)).map(index => shape.cell_at(index))
+}
+
+// Returns the first cell of each set, in reading order. Writing to these fills the whole grid, so a
+// simulation needs to work out no others.
+pub fn Grid.representatives(self) -> List<Cell> {
+  @layout.sets.map(set => @layout.shape.cell_at(set.first))
+}
+
 // Declares another symmetry. If the grid doesn't have it, this fails with the conflicts.
 pub fn Grid.add(edit self, symmetry: Symmetry) fails Problem {
   if @declared.has(symmetry) { return }

@@ -37,6 +37,22 @@ pub fn Layout.new(shape: Shape, declared: [Motion]) -> Layout {
   Layout { shape, motions, places, sets }
 }
 
+// Returns the indexes of the cells in one cell's set, in order. It follows the motions afresh,
+// which takes time in proportion to the set and saves keeping a second table of every cell.
+pub fn Layout.cells_with(self, index: Int) -> List<Int> {
+  require 0 <= index < @places.size
+
+  var found = Set.of([index]), pending: List<Int> = [index]
+  while pending.pop() is some(from) {
+    for motion in @motions {
+      image = motion.image(from)
+      if found.add(image) { pending.push(image) }
+    }
+  }
+
+  found.keys().sorted()
+}
+
 // Whether every grid with this layout has the symmetry, whatever its values are.
 pub fn Layout.enforces(self, motion: Motion) -> Bool {
   require motion.shape == @shape

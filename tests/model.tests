@@ -63,7 +63,12 @@ fn expect_same(grid: Grid<Motif>, model: Model) {
   expect Grid<Motif>.from_rows(model.rows(), model.declared).rows() == model.rows()
   expect grid.symmetries_among(model.declared) == model.declared
   expect grid.declared == model.declared
-  expect grid.stored_count() == model.sets().size
+
+  sets = model.sets()
+  expect grid.stored_count() == sets.size and grid.representatives() == sets.map(set => set[0])
+  for set in sets {
+    expect set.all(cell => grid.matching_cells(cell.x, cell.y) == set)
+  }
 }
 
 test "a grid agrees with the model" (seed: u64) {

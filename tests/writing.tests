@@ -62,6 +62,7 @@ test "a cell outside the grid can't be read or written" {
   var grid = Grid<Int>.generate(3, 2, [:shift(1, 1)], _ => 0)
   (x, y) = each((3, 0), (0, 2), (-1, 0), (0, -1), (Int.max_value(), Int.min_value()))
   expect grid.get(x, y) is none
+  expect grid.matching_cells(x, y) == []
   expect grid.set(x, y, 1) fails :outside(_)
 }
 
@@ -71,6 +72,12 @@ test "a grid isn't made with a bad size or a symmetry that doesn't fit" {
     :quarter_turn(:middle),
     :needs_square_grid,
   )
+}
+
+test "the cells that match are listed, and so is one cell of each set" {
+  grid = no_arrows(3, 1, [:mirror(:vertical, :middle)])
+  expect grid.matching_cells(2, 0) == [Cell { x: 0, y: 0 }, Cell { x: 2, y: 0 }]
+  expect grid.representatives() == [Cell { x: 0, y: 0 }, Cell { x: 1, y: 0 }]
 }
 
 test "a copy of a grid keeps its own values" {
