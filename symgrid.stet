@@ -121,7 +121,7 @@ pub fn Grid.representatives(self) -> List<Cell> {
 // Declares another symmetry. If the grid doesn't have it, this fails with the conflicts.
 pub fn Grid.add(edit self, symmetry: Symmetry) fails Problem {
   if @declared.has(symmetry) { return }
-  self = from_picture(@picture(), @layout.shape, @declared + [symmetry])
+  self = from_picture(@picture(), @layout.shape, copy @declared + [symmetry])
 }
 
 // Returns the conflicts that `add` would fail with, in the order of their first cells.

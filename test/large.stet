@@ -1,0 +1,37 @@
+// Takes a grid of four million cells through each call, where a slow or recursive one would show.
+
+import symgrid { Arrow, Grid }
+
+const side = 2048
+
+data WrongAnswer { step: Text }
+
+fn check(step: Str, is_right: Bool) {
+  if not is_right { fail WrongAnswer { step } }
+}
+
+fn main() {
+  var grid = Grid<Arrow?>.new(side, side, none, [:quarter_turn(:middle), :shift(64, 0)])
+  check("new", grid.stored_count() == 64 * 64 / 4)
+
+  for _ in 0..1_000_000 { grid.set(3, 1, :east) }
+  check("set", grid.get(side - 2, 3) == some(:south))
+  check("matching_cells", grid.matching_cells(3, 1).size == 4 * 32 * 32)
+  check("symmetries_among", grid.symmetries_among(grid.usual_candidates()).size == 12)
+  check("enforces", grid.enforces(:shift(0, 64)))
+
+  rows = grid.rows()
+  grid.relax(:shift(64, 0))
+  check("relax", grid.rows() == rows and grid.stored_count() == side * side / 4)
+
+  var imported = Grid<Arrow?>.from_rows(rows)
+  check("from_rows", imported.representatives().size == side * side)
+  imported.add(:half_turn(:middle))
+  check("add", imported.rows() == rows)
+
+  // These put every cell in one set.
+  conflicts = grid.conflicts(:shift(1, 0))
+  check("conflicts", conflicts.size == 1 and conflicts[0].cells.size == side * side)
+  plain = Grid<u8>.new(side, side, 0, [:shift(1, 0), :shift(0, 1)])
+  check("one set", plain.matching_cells(0, 0).size == side * side)
+}
