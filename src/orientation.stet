@@ -33,11 +33,15 @@ pub fn Orientation.apply(self, x: Int, y: Int) -> (Int, Int) {
 
 // Returns the orientation that has the effect of this one followed by `next`.
 pub fn Orientation.then(self, next: Orientation) -> Orientation {
+  claim result.apply(2, 1) == next.apply(@apply(2, 1).0, @apply(2, 1).1)
+
   (flips_x, flips_y) = if next.swaps_axes { (@flips_y, @flips_x) } else { (@flips_x, @flips_y) }
   from_parts(@swaps_axes != next.swaps_axes, flips_x != next.flips_x, flips_y != next.flips_y)
 }
 
 pub fn Orientation.inverse(self) -> Orientation {
+  claim @then(result) is :unchanged and result.then(self) is :unchanged
+
   match self {
     :quarter_turn => :three_quarter_turn
     :three_quarter_turn => :quarter_turn
@@ -48,13 +52,23 @@ pub fn Orientation.inverse(self) -> Orientation {
 // A grid has one of these for each value that it stores, so it's a byte and not a Set.
 pub type OrientationSet { bits: u8 }
 
-pub fn OrientationSet.empty() -> OrientationSet { OrientationSet { bits: 0 } }
+pub fn OrientationSet.empty() -> OrientationSet {
+  claim every orientation: Orientation { not result.has(orientation) }
+
+  OrientationSet { bits: 0 }
+}
 
 pub fn OrientationSet.has(self, orientation: Orientation) -> Bool {
   (@bits & bit_of(orientation)) != 0
 }
 
-pub fn OrientationSet.add(edit self, orientation: Orientation) { @bits |= bit_of(orientation) }
+pub fn OrientationSet.add(edit self, orientation: Orientation) {
+  claim every other: Orientation {
+    @has(other) == (other == orientation or (old self).has(other))
+  }
+
+  @bits |= bit_of(orientation)
+}
 
 // Whether some sequence of the set's orientations, which may be empty, has the effect of this one.
 pub fn OrientationSet.generates(self, wanted: Orientation) -> Bool {

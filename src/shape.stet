@@ -19,19 +19,25 @@ pub fn Shape.checked(width: Int, height: Int) -> Shape? {
   Shape { width, height }
 }
 
-pub fn Shape.cell_count(self) -> Int { @width * @height }
+pub fn Shape.cell_count(self) -> Int {
+  claim 1 <= result <= max_cells
+
+  @width * @height
+}
 
 pub fn Shape.has(self, cell: Cell) -> Bool { 0 <= cell.x < @width and 0 <= cell.y < @height }
 
 // A cell's index is its position in reading order: along the first row, and then the next.
 pub fn Shape.index_of(self, cell: Cell) -> Int {
   require @has(cell)
+  claim 0 <= result < @cell_count() and @cell_at(result) == cell
 
   cell.y * @width + cell.x
 }
 
 pub fn Shape.cell_at(self, index: Int) -> Cell {
   require 0 <= index < @cell_count()
+  claim @has(result) and result.y * @width + result.x == index
 
   Cell { x: index % @width, y: index / @width }
 }

@@ -35,6 +35,8 @@ pub data Motion { shape: Shape, orientation: Orientation, right: Int, down: Int 
     shape.width == shape.height or not orientation.swaps_axes
 
 pub fn Motion.of(symmetry: Symmetry, shape: Shape) -> Motion fails Misfit {
+  claim if succeeds { result.shape == shape }
+
   match symmetry {
     :mirror(axis, point) => around(point, axis.reflection, shape)
     :half_turn(point) => around(point, :half_turn, shape)
@@ -46,11 +48,14 @@ pub fn Motion.of(symmetry: Symmetry, shape: Shape) -> Motion fails Misfit {
 // Returns the index of the cell that the one at `index` is taken to.
 pub fn Motion.image(self, index: Int) -> Int {
   require 0 <= index < @shape.cell_count()
+  claim result == @target(index)
 
   @shape.index_of(@moved(@shape.cell_at(index)))
 }
 
 pub fn Motion.inverse(self) -> Motion {
+  claim result.shape == @shape and result.orientation == @orientation.inverse()
+
   back = @orientation.inverse()
   (right, down) = back.apply(-@right, -@down)
   wrapped(@shape, back, right, down)
@@ -85,6 +90,7 @@ pub fn usual_candidates(shape: Shape) -> List<Symmetry> {
 
 fn Motion.moved(self, cell: Cell) -> Cell {
   require @shape.has(cell)
+  claim @shape.has(result)
 
   (x, y) = if @orientation.swaps_axes { (cell.y, cell.x) } else { (cell.x, cell.y) }
   Cell {
@@ -133,4 +139,27 @@ fn wrapped(shape: Shape, orientation: Orientation, right: Int, down: Int) -> Mot
     right: right.floor_mod(shape.width),
     down: down.floor_mod(shape.height),
   }
+}
+
+// `image`, with a value for every index, and with its arithmetic hidden from other proofs.
+pub spec fn Motion.target(self, index: Int) -> Int {
+  opaque
+
+  claim 0 <= result < @shape.cell_count()
+
+  if 0 <= index < @shape.cell_count() { @shape.index_of(@moved(@shape.cell_at(index))) } else { 0 }
+}
+
+pub proof fn inverse_is_mutual(motion: Motion) { claim motion.inverse().inverse() == motion }
+
+proof fn inverse_moves_back(motion: Motion, cell: Cell) {
+  require motion.shape.has(cell)
+  claim motion.inverse().moved(motion.moved(cell)) == cell
+}
+
+pub proof fn inverse_undoes(motion: Motion, index: Int) {
+  require 0 <= index < motion.shape.cell_count()
+  claim motion.inverse().target(motion.target(index)) == index
+
+  inverse_moves_back(motion, motion.shape.cell_at(index))
 }
