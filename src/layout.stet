@@ -1,8 +1,10 @@
 // Works out which cells share a value. Nothing here depends on what the values are.
 
+part proofs/layout
+
 import ./orientation { Orientation, OrientationSet }
 import ./shape { Shape, max_cells }
-import ./symmetry { Motion }
+import ./symmetry { Motion, inverse_is_mutual, inverse_undoes }
 
 // A cell shows its set's value, turned by its orientation.
 pub data Place { set: u32, orientation: Orientation }
@@ -18,19 +20,57 @@ pub type Layout {
   pub readonly places: List<Place>,    // One for each cell.
   pub readonly sets: List<CellSet>,    // In the order of their first cells.
 }
+  claim @places.size == @shape.cell_count() and are_reversible(@motions, @shape)
+  claim every place in @places { place.set < @sets.size }
+  claim every number, set in @sets {
+    set.first < @places.size
+      and @places[set.first].set == number
+      and @places[set.first].orientation is :unchanged
+  }
+
+  // Whatever the motions relate is shared.
+  claim every index, place in @places {
+    is_settled(@places, @motions, index, @sets[place.set].fixed_by)
+  }
+
+  // Nothing else is shared, and no value is ruled out for any other reason.
+  claim every index, place in @places {
+    leads(@motions, @sets[place.set].first, index, place.orientation)
+  }
+  claim every set in @sets { leads_back(@motions, set.first, set.fixed_by) }
 
 // No set has this number, since they start at 0 and there's at most one for each cell.
 const no_set: u32 = max_cells
 
 pub fn Layout.new(shape: Shape, declared: [Motion]) -> Layout {
   require declared.all(motion => motion.shape == shape)
+  claim result.shape == shape and are_made_of(result.motions, declared)
 
   motions = with_inverses(declared)
   var places = List.filled(shape.cell_count(), Place { set: no_set, orientation: :unchanged })
   var sets = List<CellSet>()
   for index in 0..places.size {
+    invariant places.size == shape.cell_count() and sets.size <= index
+    invariant every done in 0..index { places[done].set != no_set }
+    invariant every place in places { place.set == no_set or place.set < sets.size }
+    invariant every number, set in sets {
+      set.first < places.size
+        and places[set.first].set == number
+        and places[set.first].orientation is :unchanged
+    }
+
+    invariant every at, place in places {
+      place.set == no_set or is_settled(places, motions, at, sets[place.set].fixed_by)
+    }
+
+    invariant every at, place in places {
+      place.set == no_set or leads(motions, sets[place.set].first, at, place.orientation)
+    }
+
+    invariant every set in sets { leads_back(motions, set.first, set.fixed_by) }
+
     if places[index].set != no_set { continue }
-    fixed_by = spread(edit places, motions, index, u32(sets.size))
+    fixed_by = spread(edit places, shape, motions, index, u32(sets.size))
     sets.push(CellSet { first: u32(index), fixed_by })
   }
 
@@ -67,8 +107,15 @@ pub fn Layout.enforces(self, motion: Motion) -> Bool {
 }
 
 fn with_inverses(declared: [Motion]) -> List<Motion> {
+  claim are_made_of(result, declared)
+  claim every motion in result { result.has(motion.inverse()) }
+
   var motions = List<Motion>()
-  for motion in declared {
+  for done, motion in declared {
+    invariant are_made_of(motions, declared[..done])
+    invariant every other in motions { motions.has(other.inverse()) }
+
+    proof inverse_is_mutual(motion)
     motions.push_unique(motion)
     motions.push_unique(motion.inverse())
   }
@@ -78,22 +125,163 @@ fn with_inverses(declared: [Motion]) -> List<Motion> {
 
 // Puts the cell at `first` in a new set, with each cell that the motions lead to from there.
 // Returns the orientations that mustn't change that set's value.
-fn spread(edit places: List<Place>, motions: [Motion], first: Int, set: u32) -> OrientationSet {
+fn spread(
+  edit places: List<Place>,
+  shape: Shape,
+  motions: [Motion],
+  first: Int,
+  set: u32,
+) -> OrientationSet {
+  proved require places.size == shape.cell_count() and are_reversible(motions, shape)
+  proved require 0 <= first < places.size and places[first].set == no_set and set != no_set
+  proved require every place in places { place.set != set }
+  proved require every index, place in places {
+    place.set == no_set or every motion in motions { places[motion.target(index)].set != no_set }
+  }
+
+  claim grew(old places, places, set)
+  claim places[first].set == set and places[first].orientation is :unchanged
+  claim every index, place in places {
+    place.set != set or is_settled(places, motions, index, result)
+  }
+
+  claim every index, place in places {
+    place.set != set or leads(motions, first, index, place.orientation)
+  }
+
+  claim leads_back(motions, first, result)
+
+  proof leads_nowhere(motions, first)
   var fixed_by = OrientationSet.empty(), pending: List<Int> = [first]
   places[first] = Place { set, orientation: :unchanged }
   while pending.pop() is some(index) {
-    for motion in motions {
+    invariant grew(old places, places, set)
+    invariant places[first].set == set and places[first].orientation is :unchanged
+    invariant every at in pending { 0 <= at < places.size and places[at].set == set }
+    invariant every at, place in places {
+      place.set != set or pending.has(at) or is_settled(places, motions, at, fixed_by)
+    }
+
+    invariant every at, place in places {
+      place.set != set or leads(motions, first, at, place.orientation)
+    }
+
+    invariant leads_back(motions, first, fixed_by)
+
+    for done, motion in motions {
+      invariant grew(old places, places, set)
+      invariant places[first].set == set and places[first].orientation is :unchanged
+      invariant places[index].set == set
+      invariant every at in pending { 0 <= at < places.size and places[at].set == set }
+      invariant every at, place in places {
+        place.set != set
+          or at == index
+          or pending.has(at)
+          or is_settled(places, motions, at, fixed_by)
+      }
+
+      invariant is_settled(places, motions[..done], index, fixed_by)
+      invariant every at, place in places {
+        place.set != set or leads(motions, first, at, place.orientation)
+      }
+
+      invariant leads_back(motions, first, fixed_by)
+
       image = motion.image(index)
       arriving = places[index].orientation.then(motion.orientation)
+      proof leads_on(motions, first, index, places[index].orientation, motion)
+      prove places[image].set == no_set or places[image].set == set by {
+        inverse_undoes(motion, index)
+        prove motions.has(motion.inverse())
+      }
+
       if places[image].set == no_set {
         places[image] = Place { set, orientation: arriving }
         pending.push(image)
       } else if arriving != places[image].orientation {
         // Two routes reach this cell, and the value has to look the same by both.
+        proof leads_round(motions, shape, first, image, arriving, places[image].orientation)
         fixed_by.add(arriving.then(places[image].orientation.inverse()))
       }
     }
   }
 
   fixed_by
+}
+
+// The claims above are written in these terms.
+
+// The motions are just the declared ones and their inverses.
+pub spec fn are_made_of(motions: [Motion], declared: [Motion]) -> Bool {
+  (every motion in declared { motions.has(motion) }) and every motion in motions {
+    any other in declared { motion == other or motion == other.inverse() }
+  }
+}
+
+pub spec fn are_reversible(motions: [Motion], shape: Shape) -> Bool {
+  every motion in motions { motion.shape == shape and motions.has(motion.inverse()) }
+}
+
+// Each motion takes the cell to one in the same set, which shows a value that `fixed_by` leaves
+// unchanged just as the motion would turn it.
+pub spec fn is_settled(
+  places: [Place],
+  motions: [Motion],
+  index: Int,
+  fixed_by: OrientationSet,
+) -> Bool {
+  0 <= index < places.size and every motion in motions {
+    motion.target(index) < places.size
+      and agree(places[index], motion.orientation, places[motion.target(index)], fixed_by)
+  }
+}
+
+pub spec fn agree(from: Place, turn: Orientation, to: Place, fixed_by: OrientationSet) -> Bool {
+  arriving = from.orientation.then(turn)
+  to.set == from.set
+    and (arriving == to.orientation or fixed_by.has(arriving.then(to.orientation.inverse())))
+}
+
+pub spec data Route { steps: List<Motion> }
+
+// Some sequence of the motions takes one cell to another, and turns it by that orientation.
+pub spec fn leads(motions: [Motion], from: Int, to: Int, orientation: Orientation) -> Bool {
+  opaque
+
+  any route: Route { is_route(motions, route.steps, from, to, orientation) }
+}
+
+pub spec fn is_route(
+  motions: [Motion],
+  steps: [Motion],
+  from: Int,
+  to: Int,
+  orientation: Orientation,
+) -> Bool {
+  (every step in steps { motions.has(step) })
+    and end_of(steps, from) == to
+    and turn_of(steps) == orientation
+}
+
+pub spec fn end_of(steps: [Motion], from: Int) -> Int {
+  last = steps.last() else return from
+  last.target(end_of(steps[..steps.size - 1], from))
+}
+
+pub spec fn turn_of(steps: [Motion]) -> Orientation {
+  last = steps.last() else return :unchanged
+  turn_of(steps[..steps.size - 1]).then(last.orientation)
+}
+
+pub spec fn leads_back(motions: [Motion], index: Int, orientations: OrientationSet) -> Bool {
+  every orientation: Orientation {
+    not orientations.has(orientation) or leads(motions, index, index, orientation)
+  }
+}
+
+// The only change is that some cells that had no set are now in this one.
+spec fn grew(before: [Place], after: [Place], set: u32) -> Bool {
+  after.size == before.size and every index, place in after {
+    place == before[index] or (before[index].set == no_set and place.set == set)
+  }
 }
