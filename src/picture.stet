@@ -1,13 +1,28 @@
 // A picture is an expanded grid: a value for every cell, in reading order. This compares one with a
 // layout, and packs it into a value for each set.
 
-import ./layout { Layout }
+part proofs/picture
+
+import ./layout { Layout, Place, Route, agree, end_of, is_route, leads, turn_of }
+import ./orientation { Orientation, OrientationSet }
+import ./symmetry { Motion, inverse_is_mutual, inverse_undoes }
 import ./problem { Conflict }
-import ./turnable { Turnable, is_fixed_by }
+import ./turnable { Turnable, equality_is_exact, is_fixed_by, is_lawful, turns_compose }
 
 // Returns the value of each set's first cell. That loses nothing if there are no conflicts.
 pub fn pack<T: Turnable>(picture: [T], layout: Layout) -> List<T> {
   require picture.size == layout.places.size
+  claim if is_lawful<T>() and keeps_all(picture, layout.motions) {
+    suit(result, layout) and show(result, layout, picture)
+  }
+
+  prove every number in 0..layout.sets.size {
+    if is_lawful<T>() and keeps_all(picture, layout.motions) {
+      follows_first(picture, layout, number)
+    }
+  } by {
+    whole_set_follows_first(picture, layout, number)
+  }
 
   layout.sets.map(set => picture[set.first])
 }
@@ -15,10 +30,27 @@ pub fn pack<T: Turnable>(picture: [T], layout: Layout) -> List<T> {
 // Returns the sets whose cells no one value could show as the picture has them.
 pub fn conflicts<T: Turnable>(picture: [T], layout: Layout) -> List<Conflict> {
   require picture.size == layout.places.size
+  claim if is_lawful<T>() { result.is_empty() == keeps_all(picture, layout.motions) }
+  claim if is_lawful<T>() { lists_torn_cells(result, picture, layout) }
 
   is_torn = torn_sets(picture, layout)
   var by_set = Map<u32, Conflict>()
   for index, place in layout.places {
+    invariant every set, conflict in by_set {
+      set < is_torn.size
+        and is_torn[set]
+        and not conflict.cells.is_empty()
+        and every cell in conflict.cells {
+          layout.shape.has(cell) and layout.places[layout.shape.index_of(cell)].set == set
+        }
+    }
+
+    invariant every done in 0..index {
+      set = layout.places[done].set
+      not is_torn[set]
+        or (by_set.get(set) is some(conflict) and conflict.cells.has(layout.shape.cell_at(done)))
+    }
+
     if is_torn[place.set] {
       by_set.get_or_insert(place.set, Conflict { cells: [] }).cells
         .push(layout.shape.cell_at(index))
@@ -30,12 +62,81 @@ pub fn conflicts<T: Turnable>(picture: [T], layout: Layout) -> List<Conflict> {
 
 fn torn_sets<T: Turnable>(picture: [T], layout: Layout) -> List<Bool> {
   require picture.size == layout.places.size
+  claim result.size == layout.sets.size
+  claim every number in 0..result.size {
+    if is_lawful<T>() { result[number] == not is_whole(picture, layout, number) }
+  } by {
+    prove result[number] == not follows_first(picture, layout, number)
+    if is_whole(picture, layout, number) { whole_set_follows_first(picture, layout, number) }
+    if follows_first(picture, layout, number) { followed_set_is_whole(picture, layout, number) }
+  }
 
   var is_torn = layout.sets.map(set => not is_fixed_by(picture[set.first], set.fixed_by))
   for index, place in layout.places {
+    invariant is_torn.size == layout.sets.size
+    invariant every number, set in layout.sets {
+      is_torn[number]
+        == (not is_fixed_by(picture[set.first], set.fixed_by) or any done in 0..index {
+          layout.places[done].set == number
+            and picture[done] != picture[set.first].turned(layout.places[done].orientation)
+        })
+    }
+
     first = layout.sets[place.set].first
     if picture[index] != picture[first].turned(place.orientation) { is_torn[place.set] = true }
   }
 
   is_torn
+}
+
+// The claims above, and Grid's, are written in these terms.
+
+// The cell's image shows the cell's value, turned.
+pub spec fn keeps_at<T: Turnable>(picture: [T], motion: Motion, index: Int) -> Bool {
+  0 <= index < picture.size
+    and motion.target(index) < picture.size
+    and picture[motion.target(index)] == picture[index].turned(motion.orientation)
+}
+
+// The picture has the symmetry.
+pub spec fn keeps<T: Turnable>(picture: [T], motion: Motion) -> Bool {
+  every index in 0..picture.size { keeps_at(picture, motion, index) }
+}
+
+pub spec fn keeps_all<T: Turnable>(picture: [T], motions: [Motion]) -> Bool {
+  every motion in motions { keeps(picture, motion) }
+}
+
+// The picture has the layout's symmetries at each cell of one set.
+pub spec fn is_whole<T: Turnable>(picture: [T], layout: Layout, set: Int) -> Bool {
+  every index, place in layout.places {
+    place.set != set or every motion in layout.motions { keeps_at(picture, motion, index) }
+  }
+}
+
+// A cell is listed just if its set isn't whole.
+pub spec fn lists_torn_cells<T: Turnable>(
+  conflicts: [Conflict],
+  picture: [T],
+  layout: Layout,
+) -> Bool {
+  every index, place in layout.places {
+    is_whole(picture, layout, place.set)
+      != any conflict in conflicts { conflict.cells.has(layout.shape.cell_at(index)) }
+  }
+}
+
+// There's a value for each set, and it's one that the set may hold.
+pub spec fn suit<T: Turnable>(values: [T], layout: Layout) -> Bool {
+  values.size == layout.sets.size
+    and every number, set in layout.sets { is_fixed_by(values[number], set.fixed_by) }
+}
+
+// The values expand to the picture.
+pub spec fn show<T: Turnable>(values: [T], layout: Layout, picture: [T]) -> Bool {
+  values.size == layout.sets.size
+    and picture.size == layout.places.size
+    and every index, place in layout.places {
+      picture[index] == values[place.set].turned(place.orientation)
+    }
 }

@@ -17,10 +17,48 @@ pub fn turns_consistently<T: Turnable>(value: T) -> Bool {
   })
 }
 
+// Every value of the type keeps those rules, and equal values are the same, which rules out floats.
+// The package's claims about values are for such types.
+pub spec fn is_lawful<T: Turnable>() -> Bool {
+  opaque
+
+  (every a: T {
+    every b: T { (a == b) == identical(a, b) }
+  })
+    and every value: T {
+      value.turned(:unchanged) == value and every first: Orientation {
+        every second: Orientation {
+          value.turned(first).turned(second) == value.turned(first.then(second))
+        }
+      }
+    }
+}
+
+pub proof fn equality_is_exact<T: Turnable>() {
+  require is_lawful<T>()
+  claim every a: T {
+    every b: T { (a == b) == identical(a, b) }
+  }
+
+  unfold is_lawful<T>()
+}
+
+pub proof fn turns_compose<T: Turnable>(value: T, first: Orientation, second: Orientation) {
+  require is_lawful<T>()
+  claim value.turned(:unchanged) == value
+  claim value.turned(first).turned(second) == value.turned(first.then(second))
+
+  unfold is_lawful<T>()
+}
+
 // A NaN is the one value that isn't equal to itself.
 pub fn holds_nan<T: Turnable>(value: T) -> Bool { value != value }
 
 pub fn is_fixed_by<T: Turnable>(value: T, orientations: OrientationSet) -> Bool {
+  claim result == every orientation: Orientation {
+    not orientations.has(orientation) or value.turned(orientation) == value
+  }
+
   Orientation.all.all(orientation => {
     not orientations.has(orientation) or value.turned(orientation) == value
   })

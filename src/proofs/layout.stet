@@ -70,7 +70,7 @@ proof fn retrace(motions: [Motion], shape: Shape, steps: [Motion], from: Int, ou
   }
 }
 
-pub proof fn ends_inside(motions: [Motion], shape: Shape, steps: [Motion], from: Int) {
+proof fn ends_inside(motions: [Motion], shape: Shape, steps: [Motion], from: Int) {
   require are_reversible(motions, shape), 0 <= from < shape.cell_count()
   require every step in steps { motions.has(step) }
   claim 0 <= end_of(steps, from) < shape.cell_count()
