@@ -200,7 +200,7 @@ fn spread(
         pending.push(image)
       } else if arriving != places[image].orientation {
         // Two routes reach this cell, and the value has to look the same by both.
-        proof leads_round(motions, shape, first, image, arriving, places[image].orientation)
+        proof routes_meet(motions, shape, first, first, image, arriving, places[image].orientation)
         fixed_by.add(arriving.then(places[image].orientation.inverse()))
       }
     }
@@ -271,6 +271,10 @@ pub spec fn end_of(steps: [Motion], from: Int) -> Int {
 pub spec fn turn_of(steps: [Motion]) -> Orientation {
   last = steps.last() else return :unchanged
   turn_of(steps[..steps.size - 1]).then(last.orientation)
+}
+
+pub spec fn are_related(motions: [Motion], from: Int, to: Int) -> Bool {
+  any orientation: Orientation { leads(motions, from, to, orientation) }
 }
 
 pub spec fn leads_back(motions: [Motion], index: Int, orientations: OrientationSet) -> Bool {

@@ -31,42 +31,118 @@ proof fn leads_on(motions: [Motion], from: Int, to: Int, orientation: Orientatio
   }
 }
 
-// Going out by one route and coming back by another turns the cell by their difference.
-proof fn leads_round(
+// Two routes that end at one cell join into one, which goes out by the first and back by the
+// second.
+pub proof fn routes_meet(
   motions: [Motion],
   shape: Shape,
   from: Int,
   to: Int,
+  meeting: Int,
   out: Orientation,
   back: Orientation,
 ) {
-  require are_reversible(motions, shape), 0 <= from < shape.cell_count()
-  require leads(motions, from, to, out), leads(motions, from, to, back)
-  claim leads(motions, from, from, out.then(back.inverse()))
+  require are_reversible(motions, shape), 0 <= to < shape.cell_count()
+  require leads(motions, from, meeting, out), leads(motions, to, meeting, back)
+  claim leads(motions, from, to, out.then(back.inverse()))
 
-  unfold leads(motions, from, to, back)
+  unfold leads(motions, to, meeting, back)
   prove every route: Route {
-    if is_route(motions, route.steps, from, to, back) {
-      leads(motions, from, from, out.then(back.inverse()))
+    if is_route(motions, route.steps, to, meeting, back) {
+      leads(motions, from, to, out.then(back.inverse()))
     }
   } by {
-    retrace(motions, shape, route.steps, from, out)
+    retrace(motions, shape, route.steps, from, to, out)
   }
 }
 
-proof fn retrace(motions: [Motion], shape: Shape, steps: [Motion], from: Int, out: Orientation) {
-  require are_reversible(motions, shape), 0 <= from < shape.cell_count()
+proof fn retrace(
+  motions: [Motion],
+  shape: Shape,
+  steps: [Motion],
+  from: Int,
+  to: Int,
+  out: Orientation,
+) {
+  require are_reversible(motions, shape), 0 <= to < shape.cell_count()
   require every step in steps { motions.has(step) }
-  require leads(motions, from, end_of(steps, from), out)
-  claim leads(motions, from, from, out.then(turn_of(steps).inverse()))
+  require leads(motions, from, end_of(steps, to), out)
+  claim leads(motions, from, to, out.then(turn_of(steps).inverse()))
 
   if steps.last() is some(last) {
     earlier = steps[..steps.size - 1]
-    ends_inside(motions, shape, earlier, from)
-    inverse_undoes(last, end_of(earlier, from))
-    leads_on(motions, from, end_of(steps, from), out, last.inverse())
-    retrace(motions, shape, earlier, from, out.then(last.orientation.inverse()))
+    ends_inside(motions, shape, earlier, to)
+    inverse_undoes(last, end_of(earlier, to))
+    leads_on(motions, from, end_of(steps, to), out, last.inverse())
+    retrace(motions, shape, earlier, from, to, out.then(last.orientation.inverse()))
     inverse_reverses(out, turn_of(earlier), last.orientation)
+  }
+}
+
+pub proof fn leads_to_first(layout: Layout, index: Int) {
+  require 0 <= index < layout.places.size
+
+  spec place = layout.places[index]
+  claim leads(layout.motions, index, layout.sets[place.set].first, place.orientation.inverse())
+
+  leads_nowhere(layout.motions, index)
+  routes_meet(
+    layout.motions,
+    layout.shape,
+    index,
+    layout.sets[place.set].first,
+    index,
+    :unchanged,
+    place.orientation,
+  )
+}
+
+// Each set is stored once: two cells share a value just if the motions lead from one to the other.
+pub proof fn sets_are_related_cells(layout: Layout, index: Int) {
+  require 0 <= index < layout.places.size
+  claim every other, place in layout.places {
+    (place.set == layout.places[index].set) == are_related(layout.motions, index, other)
+  }
+
+  here = layout.places[index]
+  prove every other, place in layout.places {
+    if place.set == here.set { are_related(layout.motions, index, other) }
+  } by {
+    leads_to_first(layout, index)
+    leads_to_first(layout, other)
+    routes_meet(
+      layout.motions,
+      layout.shape,
+      index,
+      other,
+      layout.sets[here.set].first,
+      here.orientation.inverse(),
+      place.orientation.inverse(),
+    )
+  }
+
+  prove every other, place in layout.places {
+    every orientation: Orientation {
+      if leads(layout.motions, index, other, orientation) { place.set == here.set }
+    }
+  } by {
+    unfold leads(layout.motions, index, other, orientation)
+    prove every route: Route {
+      if is_route(layout.motions, route.steps, index, other, orientation) { place.set == here.set }
+    } by {
+      stays_in_set(layout, route.steps, index)
+    }
+  }
+}
+
+proof fn stays_in_set(layout: Layout, steps: [Motion], from: Int) {
+  require 0 <= from < layout.places.size, every step in steps { layout.motions.has(step) }
+  claim 0 <= end_of(steps, from) < layout.places.size
+    and layout.places[end_of(steps, from)].set == layout.places[from].set
+
+  if steps.last() is some(last) {
+    stays_in_set(layout, steps[..steps.size - 1], from)
+    prove layout.motions.has(last)
   }
 }
 
