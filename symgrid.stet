@@ -3,13 +3,15 @@
 
 pub module
 
-import ./src/layout { CellSet, Layout }
+part src/proofs/grid
+
+import ./src/layout as layouts { CellSet, Layout, are_related, leads }
 import ./src/orientation as orientations
-import ./src/picture as pictures
+import ./src/picture as pictures { keeps, keeps_all, suit }
 import ./src/problem as problems
 import ./src/shape as shapes { Shape }
 import ./src/symmetry as symmetries { Motion }
-import ./src/turnable
+import ./src/turnable { is_lawful }
 
 pub type Cell = shapes.Cell
 pub type Symmetry = symmetries.Symmetry
@@ -29,11 +31,29 @@ pub type Grid<T: Turnable> {
   layout: Frozen<Layout>,  // Copies of a grid share this, so an undo history holds only values.
   values: List<T>,         // One for each of the layout's sets.
 }
+  claim is_layout_for(@layout.value, @declared) and @values.size == @layout.sets.size
+  claim if is_lawful<T>() { suit(@values, @layout.value) }
+
+// The rule that the package exists for. It holds of every grid, whatever calls made it.
+pub proof fn has_every_declared_symmetry<T: Turnable>(grid: Grid<T>) {
+  require is_lawful<T>()
+  claim has_all(grid.expanded(), grid.layout.shape, grid.declared)
+
+  pictures.shown_picture_is_symmetric(grid.values, grid.layout.value, grid.expanded())
+}
 
 // Makes a grid that shows `blank` in every cell. If the symmetries would turn that value, it fails
 // with the conflicts, so a grid of arrows usually holds `Arrow?` and starts with none.
 pub fn Grid.new(width: Int, height: Int, blank: T, declared: [Symmetry] = []) -> Grid<T>
     fails Problem {
+  claim if succeeds {
+    result.width() == width and result.height() == height and result.declared == declared
+  }
+
+  claim if succeeds and is_lawful<T>() {
+    every value in result.expanded() { value == blank }
+  }
+
   shape = Shape.checked(width, height) else fail :bad_size(width, height)
   from_picture(List.filled(shape.cell_count(), blank), shape, declared)
 }
@@ -41,6 +61,13 @@ pub fn Grid.new(width: Int, height: Int, blank: T, declared: [Symmetry] = []) ->
 // Imports a full grid, from the top row down. If it lacks a declared symmetry, this fails with the
 // conflicts.
 pub fn Grid.from_rows(rows: [List<T>], declared: [Symmetry] = []) -> Grid<T> fails Problem {
+  claim if succeeds { result.declared == declared and result.height() == rows.size }
+  claim if succeeds and is_lawful<T>() {
+    every y, row in rows {
+      row.size == result.width() and every x, value in row { result.get(x, y) == some(value) }
+    }
+  }
+
   width = rows.first()?.size else 0
   if rows.find_where(row => row.size != width) is some(y) { fail :ragged_row(y) }
   shape = Shape.checked(width, rows.size) else fail :bad_size(width, rows.size)
@@ -59,10 +86,19 @@ pub fn Grid.generate(
   declared: [Symmetry],
   value_at: fn(Cell) -> T,
 ) -> Grid<T> fails Problem {
+  claim if succeeds {
+    result.width() == width and result.height() == height and result.declared == declared
+  }
+
   shape = Shape.checked(width, height) else fail :bad_size(width, height)
   layout = layout_for(shape, declared)
   var values = List<T>()
-  for set in layout.sets {
+  for number, set in layout.sets {
+    invariant values.size == number
+    invariant every done in 0..number {
+      turnable.is_fixed_by(values[done], layout.sets[done].fixed_by)
+    }
+
     cell = shape.cell_at(set.first)
     value = value_at(cell)
     check_value(value, set, cell)
@@ -81,23 +117,49 @@ pub fn Grid.stored_count(self) -> Int { @values.size }
 
 // Returns what a cell shows, or none if it's outside the grid.
 pub fn Grid.get(self, x: Int, y: Int) -> T? {
+  claim (result is not none) == (0 <= x < @width() and 0 <= y < @height())
+  claim if result is some(value) { identical(value, @expanded()[y * @width() + x]) }
+
   cell = Cell { x, y }
   if @layout.shape.has(cell) { some(@shown_at(@layout.shape.index_of(cell))) } else { none }
 }
 
 // Makes a cell show the value, and each matching cell show it turned to suit.
 pub fn Grid.set(edit self, x: Int, y: Int, value: T) fails Problem {
+  spec is_inside = 0 <= x < old @width() and 0 <= y < old @height()
+  spec index = y * old @width() + x
+
+  claim if fails { identical(self, old self) }
+  claim @declared == old @declared and identical(@layout, old @layout)
+  claim if is_lawful<T>() {
+    succeeds == (is_inside and is_unchanged_in_place(value, @layout.motions, index))
+  }
+
+  claim if succeeds and is_lawful<T>() { @get(x, y) == some(value) }
+  claim if succeeds {
+    every other, shown in @expanded() {
+      are_related(@layout.motions, index, other) or identical(shown, (old self).expanded()[other])
+    }
+  }
+
   cell = Cell { x, y }
   if not @layout.shape.has(cell) { fail :outside(cell) }
 
   place = @layout.places[@layout.shape.index_of(cell)]
   stored = value.turned(place.orientation.inverse())
+  proof layouts.sets_are_related_cells(@layout.value, index)
+  proof if is_lawful<T>() { stored_value_suits(@layout.value, index, value) }
   check_value(stored, @layout.sets[place.set], cell)
   @values[place.set] = stored
 }
 
 // Returns the expanded grid, from the top row down.
 pub fn Grid.rows(self) -> List<List<T>> {
+  claim result.size == @height()
+  claim every y, row in result {
+    row.size == @width() and every x, value in row { identical(some(value), @get(x, y)) }
+  }
+
   List.filled_by(@height(), y => {
     List.filled_by(@width(), x => @shown_at(@layout.shape.index_of(Cell { x, y })))
   })
@@ -120,6 +182,21 @@ pub fn Grid.representatives(self) -> List<Cell> {
 
 // Declares another symmetry. If the grid doesn't have it, this fails with the conflicts.
 pub fn Grid.add(edit self, symmetry: Symmetry) fails Problem {
+  spec before = (old self).expanded()
+
+  claim if fails { identical(self, old self) }
+  claim if succeeds {
+    @declared
+      == if (old @declared).has(symmetry) { old @declared } else { old @declared + [symmetry] }
+  }
+
+  claim if is_lawful<T>() { succeeds == has(before, old @layout.shape, symmetry) }
+  claim if is_lawful<T>() { @layout.shape == old @layout.shape and @expanded() == before }
+  claim if is_lawful<T>() and symmetries.fits(symmetry, old @layout.shape) and fails {
+    fails :conflicts(_)
+  }
+
+  proof if is_lawful<T>() { has_every_declared_symmetry(self) }
   if @declared.has(symmetry) { return }
   self = from_picture(@picture(), @layout.shape, copy @declared + [symmetry])
 }
@@ -132,11 +209,26 @@ pub fn Grid.conflicts(self, symmetry: Symmetry) -> List<Conflict> fails Problem 
 // Stops keeping a declared symmetry. Every cell shows what it did before. The symmetry may be
 // worded differently, as `:shift(-2, 0)` is for `:shift(2, 0)`, and every wording of it is dropped.
 pub fn Grid.relax(edit self, symmetry: Symmetry) fails Problem {
+  claim if fails { identical(self, old self) }
+  claim succeeds
+    == (old @declared).any(other => symmetries.is_same(other, symmetry, old @layout.shape))
+  claim if (old @declared).has(symmetry) { succeeds and not @declared.has(symmetry) }
+  claim @declared
+    == (old @declared).filter(other => not symmetries.is_same(other, symmetry, old @layout.shape))
+  claim if is_lawful<T>() {
+    @layout.shape == old @layout.shape and @expanded() == (old self).expanded()
+  }
+
   shape = @layout.shape
   kept = @declared.filter(other => not symmetries.is_same(other, symmetry, shape))
   if kept.size == @declared.size { fail :not_declared(symmetry) }
 
   layout = layout_for(shape, kept)
+  proof if is_lawful<T>() {
+    has_every_declared_symmetry(self)
+    declared_or_all_motions(@expanded(), layout, kept)
+  }
+
   self = Grid {
     declared: kept,
     values: pictures.pack(@picture(), layout),
@@ -154,6 +246,8 @@ pub fn Grid.enforces(self, symmetry: Symmetry) -> Bool {
 // Whether the values that the grid shows now have a symmetry, declared or not. It doesn't have one
 // that doesn't fit it.
 pub fn Grid.has_symmetry(self, symmetry: Symmetry) -> Bool {
+  claim result == has(@expanded(), @layout.shape, symmetry)
+
   motion = Motion.of(symmetry, @layout.shape) catch _ { return false }
   for index in 0..@layout.places.size {
     if @shown_at(motion.image(index)) != @shown_at(index).turned(motion.orientation) {
@@ -166,6 +260,10 @@ pub fn Grid.has_symmetry(self, symmetry: Symmetry) -> Bool {
 
 // Returns the candidates that the grid has. Any or all of them can be added with no conflict.
 pub fn Grid.symmetries_among(self, candidates: [Symmetry]) -> List<Symmetry> {
+  claim every symmetry: Symmetry {
+    result.has(symmetry) == (candidates.has(symmetry) and has(@expanded(), @layout.shape, symmetry))
+  }
+
   candidates.filter(symmetry => @has_symmetry(symmetry))
 }
 
@@ -182,18 +280,26 @@ fn Grid.shown_at(self, index: Int) -> T {
 }
 
 fn Grid.picture(self) -> List<T> {
+  claim identical(result[..], @expanded())
+
   List.filled_by(@layout.places.size, index => @shown_at(index))
 }
 
 fn from_picture<T: Turnable>(picture: [T], shape: Shape, declared: [Symmetry]) -> Grid<T>
     fails Problem {
   require picture.size == shape.cell_count()
+  claim if succeeds { result.layout.shape == shape and result.declared == declared }
+  claim if is_lawful<T>() { succeeds == has_all(picture, shape, declared) }
+  claim if is_lawful<T>() and succeeds { result.expanded() == picture }
+  claim if is_lawful<T>() and fails and all_fit(declared, shape) { fails :conflicts(_) }
 
+  proof if is_lawful<T>() { turnable.equality_is_exact<T>() }
   if picture.find_where(value => turnable.holds_nan(value)) is some(index) {
     fail :not_a_number(shape.cell_at(index))
   }
 
   layout = layout_for(shape, declared)
+  proof if is_lawful<T>() { declared_or_all_motions(picture, layout, declared) }
   conflicts = pictures.conflicts(picture, layout)
   if not conflicts.is_empty() { fail :conflicts(conflicts) }
   Grid {
@@ -204,8 +310,19 @@ fn from_picture<T: Turnable>(picture: [T], shape: Shape, declared: [Symmetry]) -
 }
 
 fn layout_for(shape: Shape, declared: [Symmetry]) -> Layout fails Problem {
+  claim succeeds == all_fit(declared, shape)
+  claim if succeeds { result.shape == shape and is_layout_for(result, declared) }
+
   var motions = List<Motion>()
-  for symmetry in declared { motions.push(motion_for(symmetry, shape)) }
+  for done, symmetry in declared {
+    invariant motions.size == done
+    invariant every at in 0..done {
+      Motion.of(declared[at], shape) returns motion and motion == motions[at]
+    }
+
+    motions.push(motion_for(symmetry, shape))
+  }
+
   Layout.new(shape, motions)
 }
 
@@ -217,4 +334,43 @@ fn motion_for(symmetry: Symmetry, shape: Shape) -> Motion fails Problem {
 fn check_value<T: Turnable>(stored: T, set: CellSet, cell: Cell) fails Problem {
   if turnable.holds_nan(stored) { fail :not_a_number(cell) }
   if not turnable.is_fixed_by(stored, set.fixed_by) { fail :value_not_symmetric(cell) }
+}
+
+// The claims above are written in these terms.
+
+// What every cell shows, in reading order.
+pub spec fn Grid.expanded(self) -> [T] {
+  @layout.places.map(place => @values[place.set].turned(place.orientation))
+}
+
+spec fn has<T: Turnable>(picture: [T], shape: Shape, symmetry: Symmetry) -> Bool {
+  Motion.of(symmetry, shape) returns motion and keeps(picture, motion)
+}
+
+spec fn has_all<T: Turnable>(picture: [T], shape: Shape, declared: [Symmetry]) -> Bool {
+  every symmetry in declared { has(picture, shape, symmetry) }
+}
+
+spec fn all_fit(declared: [Symmetry], shape: Shape) -> Bool {
+  every symmetry in declared { Motion.of(symmetry, shape) succeeds }
+}
+
+// The layout's motions are just those of the symmetries, and their inverses.
+spec fn is_layout_for(layout: Layout, declared: [Symmetry]) -> Bool {
+  (every symmetry in declared {
+    Motion.of(symmetry, layout.shape) returns motion and layout.motions.has(motion)
+  })
+    and every motion in layout.motions {
+      any symmetry in declared {
+        Motion.of(symmetry, layout.shape) returns other
+          and (motion == other or motion == other.inverse())
+      }
+    }
+}
+
+// No sequence of motions that takes the cell back to itself changes the value.
+spec fn is_unchanged_in_place<T: Turnable>(value: T, motions: [Motion], index: Int) -> Bool {
+  every turn: Orientation {
+    not leads(motions, index, index, turn) or value.turned(turn) == value
+  }
 }

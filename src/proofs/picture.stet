@@ -157,3 +157,26 @@ proof fn carried_along<T: Turnable>(picture: [T], layout: Layout, from: Int, ste
     turns_compose(picture[from], turn_of(earlier), last.orientation)
   }
 }
+
+// A value that its set may hold is unchanged, as any of the set's cells shows it, by every route
+// that comes back to that cell.
+pub proof fn shown_value_is_unchanged<T: Turnable>(
+  value: T,
+  layout: Layout,
+  index: Int,
+  turn: Orientation,
+) {
+  require is_lawful<T>(), 0 <= index < layout.places.size
+
+  spec place = layout.places[index]
+
+  require is_fixed_by(value, layout.sets[place.set].fixed_by),
+    leads(layout.motions, index, index, turn)
+
+  claim value.turned(place.orientation).turned(turn) == value.turned(place.orientation)
+
+  equality_is_exact<T>()
+  picture = layout.places.map(each_place => value.turned(each_place.orientation))
+  shown_set_is_whole(value, picture, layout, place.set)
+  value_is_carried(picture, layout, index, index, turn)
+}

@@ -1,0 +1,55 @@
+// Lemmas that tie a grid's claims to those about layouts and pictures.
+
+part of symgrid
+
+proof fn declared_or_all_motions<T: Turnable>(picture: [T], layout: Layout, declared: [Symmetry]) {
+  require is_lawful<T>(), is_layout_for(layout, declared), picture.size == layout.places.size
+  claim has_all(picture, layout.shape, declared) == keeps_all(picture, layout.motions)
+
+  prove every symmetry in declared {
+    if Motion.of(symmetry, layout.shape) returns motion and keeps(picture, motion) {
+      keeps(picture, motion.inverse())
+    }
+  } by {
+    if Motion.of(symmetry, layout.shape) returns found { pictures.keeps_inverse(picture, found) }
+  }
+}
+
+// `set` tests a value as it would be stored. That comes to the same as testing it at its cell.
+proof fn stored_value_suits<T: Turnable>(layout: Layout, index: Int, value: T) {
+  require is_lawful<T>(), 0 <= index < layout.places.size
+
+  spec place = layout.places[index]
+  spec set = layout.sets[place.set]
+  spec stored = value.turned(place.orientation.inverse())
+  claim stored == stored and stored.turned(place.orientation) == value
+  claim turnable.is_fixed_by(stored, set.fixed_by)
+    == is_unchanged_in_place(value, layout.motions, index)
+
+  back = place.orientation.inverse()
+  turnable.equality_is_exact<T>()
+  turnable.turns_compose(value, back, place.orientation)
+  prove every turn: Orientation {
+    if turnable.is_fixed_by(stored, set.fixed_by) and leads(layout.motions, index, index, turn) {
+      value.turned(turn) == value
+    }
+  } by {
+    pictures.shown_value_is_unchanged(stored, layout, index, turn)
+  }
+
+  prove every turn: Orientation {
+    if is_unchanged_in_place(value, layout.motions, index) and set.fixed_by.has(turn) {
+      stored.turned(turn) == stored
+    }
+  } by {
+    // Go from the cell to the first of its set, round by `turn`, and back.
+    layouts.leads_to_first(layout, index)
+    layouts.routes_meet(layout.motions, layout.shape, index, set.first, set.first, back, turn)
+    there = back.then(turn.inverse())
+    layouts.routes_meet(layout.motions, layout.shape, index, index, set.first, back, there)
+    round = back.then(there.inverse())
+    prove round.then(back) == back.then(turn)
+    turnable.turns_compose(value, round, back)
+    turnable.turns_compose(value, back, turn)
+  }
+}
