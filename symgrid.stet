@@ -7,7 +7,7 @@ part src/proofs/grid
 
 import ./src/layout as layouts { CellSet, Layout, are_related, leads }
 import ./src/orientation as orientations
-import ./src/picture as pictures { keeps, keeps_all, suit }
+import ./src/picture as pictures { keeps, keeps_all, lists_torn_cells, suit }
 import ./src/problem as problems
 import ./src/shape as shapes { Shape }
 import ./src/symmetry as symmetries { Motion }
@@ -196,6 +196,10 @@ pub fn Grid.add(edit self, symmetry: Symmetry) fails Problem {
     fails :conflicts(_)
   }
 
+  claim if is_lawful<T>() and fails :conflicts(listed) {
+    are_conflicts(listed, before, old @layout.shape, old @declared + [symmetry])
+  }
+
   proof if is_lawful<T>() { has_every_declared_symmetry(self) }
   if @declared.has(symmetry) { return }
   self = from_picture(@picture(), @layout.shape, copy @declared + [symmetry])
@@ -203,6 +207,10 @@ pub fn Grid.add(edit self, symmetry: Symmetry) fails Problem {
 
 // Returns the conflicts that `add` would fail with, in the order of their first cells.
 pub fn Grid.conflicts(self, symmetry: Symmetry) -> List<Conflict> fails Problem {
+  claim if is_lawful<T>() and succeeds {
+    are_conflicts(result, @expanded(), @layout.shape, @declared + [symmetry])
+  }
+
   pictures.conflicts(@picture(), layout_for(@layout.shape, @declared + [symmetry]))
 }
 
@@ -292,6 +300,9 @@ fn from_picture<T: Turnable>(picture: [T], shape: Shape, declared: [Symmetry]) -
   claim if is_lawful<T>() { succeeds == has_all(picture, shape, declared) }
   claim if is_lawful<T>() and succeeds { result.expanded() == picture }
   claim if is_lawful<T>() and fails and all_fit(declared, shape) { fails :conflicts(_) }
+  claim if is_lawful<T>() and fails :conflicts(listed) {
+    are_conflicts(listed, picture, shape, declared)
+  }
 
   proof if is_lawful<T>() { turnable.equality_is_exact<T>() }
   if picture.find_where(value => turnable.holds_nan(value)) is some(index) {
@@ -353,6 +364,19 @@ spec fn has_all<T: Turnable>(picture: [T], shape: Shape, declared: [Symmetry]) -
 
 spec fn all_fit(declared: [Symmetry], shape: Shape) -> Bool {
   every symmetry in declared { Motion.of(symmetry, shape) succeeds }
+}
+
+spec fn are_conflicts<T: Turnable>(
+  listed: [Conflict],
+  picture: [T],
+  shape: Shape,
+  declared: [Symmetry],
+) -> Bool {
+  any layout: Layout {
+    layout.shape == shape
+      and is_layout_for(layout, declared)
+      and lists_torn_cells(listed, picture, layout)
+  }
 }
 
 // The layout's motions are just those of the symmetries, and their inverses.

@@ -1,7 +1,9 @@
 // The symmetries that a user can declare, and where each one takes a cell.
 
+part proofs/symmetry
+
 import ./orientation { Orientation }
-import ./shape { Cell, Shape }
+import ./shape { Cell, Shape, Side }
 
 // A mirror has a line that runs along an axis and through a point. A shift goes that many cells to
 // the right and down. Whatever any of them takes past an edge comes back in at the opposite one.
@@ -150,16 +152,41 @@ pub spec fn Motion.target(self, index: Int) -> Int {
   if 0 <= index < @shape.cell_count() { @shape.index_of(@moved(@shape.cell_at(index))) } else { 0 }
 }
 
-pub proof fn inverse_is_mutual(motion: Motion) { claim motion.inverse().inverse() == motion }
+// What a symmetry means, as geometry on a grid that wraps. This measures in half cells from the
+// grid's top left corner, so that every Point and every cell's center is at whole numbers.
+spec fn takes(symmetry: Symmetry, shape: Shape, from: Cell, to: Cell) -> Bool {
+  (pivot_x, pivot_y) = match symmetry {
+    :mirror(_, point) | :half_turn(point) | :quarter_turn(point) => position_of(point, shape)
+    :shift(_, _) => (0, 0)
+  }
 
-proof fn inverse_moves_back(motion: Motion, cell: Cell) {
-  require motion.shape.has(cell)
-  claim motion.inverse().moved(motion.moved(cell)) == cell
+  (x, y) = (2 * from.x + 1 - pivot_x, 2 * from.y + 1 - pivot_y)
+  (moved_x, moved_y) = match symmetry {
+    :mirror(:vertical, _) => (-x, y)
+    :mirror(:horizontal, _) => (x, -y)
+    :mirror(:diagonal, _) => (y, x)
+    :mirror(:antidiagonal, _) => (-y, -x)
+    :half_turn(_) => (-x, -y)
+    :quarter_turn(_) => (-y, x)
+    :shift(right, down) => (x + 2 * right, y + 2 * down)
+  }
+
+  is_whole_laps(pivot_x + moved_x - (2 * to.x + 1), shape.width)
+    and is_whole_laps(pivot_y + moved_y - (2 * to.y + 1), shape.height)
 }
 
-pub proof fn inverse_undoes(motion: Motion, index: Int) {
-  require 0 <= index < motion.shape.cell_count()
-  claim motion.inverse().target(motion.target(index)) == index
+spec fn position_of(point: Point, shape: Shape) -> (Int, Int) {
+  match point {
+    :middle => (shape.width, shape.height)
+    :cell(x, y) => (2 * x + 1, 2 * y + 1)
+    :corner(x, y) => (2 * x, 2 * y)
+    :left_edge(x, y) => (2 * x, 2 * y + 1)
+    :top_edge(x, y) => (2 * x + 1, 2 * y)
+  }
+}
 
-  inverse_moves_back(motion, motion.shape.cell_at(index))
+spec fn is_whole_laps(half_cells: Int, length: Side) -> Bool {
+  opaque
+
+  half_cells % (2 * length) == 0
 }

@@ -1,0 +1,141 @@
+// Lemmas that a motion does what its symmetry means, and that its inverse undoes it.
+
+part of symmetry
+
+pub proof fn motion_follows_geometry(symmetry: Symmetry, shape: Shape, cell: Cell) {
+  require shape.has(cell)
+  claim if Motion.of(symmetry, shape) returns motion {
+    takes(symmetry, shape, cell, motion.moved(cell))
+  }
+
+  if symmetry is :mirror(axis, point) { turns_about(point, axis.reflection, shape, cell) }
+  if symmetry is :half_turn(point) { turns_about(point, :half_turn, shape, cell) }
+  if symmetry is :quarter_turn(point) { turns_about(point, :quarter_turn, shape, cell) }
+  if symmetry is :shift(right, down) {
+    slides(cell.x, false, right, shape.width)
+    slides(cell.y, false, down, shape.height)
+  }
+}
+
+spec fn signed(n: Int, is_flipped: Bool) -> Int {
+  if is_flipped { -n } else { n }
+}
+
+proof fn turns_about(point: Point, turn: Orientation, shape: Shape, cell: Cell) {
+  require shape.has(cell)
+
+  spec pivot = position_of(point, shape)
+  spec x = 2 * cell.x + 1 - pivot.0
+  spec y = 2 * cell.y + 1 - pivot.1
+  claim if around(point, turn, shape) returns motion {
+    to = motion.moved(cell)
+    is_whole_laps(
+      pivot.0 + signed(if turn.swaps_axes { y } else { x }, turn.flips_x) - (2 * to.x + 1),
+      shape.width,
+    )
+      and is_whole_laps(
+        pivot.1 + signed(if turn.swaps_axes { x } else { y }, turn.flips_y) - (2 * to.y + 1),
+        shape.height,
+      )
+  }
+
+  if around(point, turn, shape) succeeds {
+    near = half_cells_from_middle(point, shape)
+    pivot_is_reduced(point, shape)
+    if turn.swaps_axes {
+      turns_along(cell.y, turn.flips_x, shape.width, pivot.0, near.0, pivot.1, near.1)
+      turns_along(cell.x, turn.flips_y, shape.height, pivot.1, near.1, pivot.0, near.0)
+    } else {
+      turns_along(cell.x, turn.flips_x, shape.width, pivot.0, near.0, pivot.0, near.0)
+      turns_along(cell.y, turn.flips_y, shape.height, pivot.1, near.1, pivot.1, near.1)
+    }
+  }
+}
+
+proof fn pivot_is_reduced(point: Point, shape: Shape) {
+  spec pivot = position_of(point, shape)
+  spec near = half_cells_from_middle(point, shape)
+  claim is_whole_laps(pivot.0 - shape.width - near.0, shape.width)
+  claim is_whole_laps(pivot.1 - shape.height - near.1, shape.height)
+
+  laps(0, shape.width)
+  laps(0, shape.height)
+  if point is :cell(x, y) | :corner(x, y) | :left_edge(x, y) | :top_edge(x, y) {
+    laps(x.floor_div(shape.width), shape.width)
+    laps(y.floor_div(shape.height), shape.height)
+  }
+}
+
+// One coordinate of a turn. It's worked out from the source coordinate, which may be the other one.
+proof fn turns_along(
+  position: Int,
+  is_flipped: Bool,
+  length: Side,
+  pivot: Int,
+  near: Int,
+  source_pivot: Int,
+  source_near: Int,
+) {
+  spec gap = near - signed(source_near, is_flipped)
+
+  require 0 <= position < length, gap % 2 == 0, -2 * length <= gap <= 2 * length
+  require is_whole_laps(pivot - length - near, length)
+  require is_whole_laps(source_pivot - length - source_near, length)
+
+  spec to = along_axis(position, is_flipped, (gap / 2).floor_mod(length), length)
+  claim is_whole_laps(
+    pivot + signed(2 * position + 1 - source_pivot, is_flipped) - (2 * to + 1),
+    length,
+  )
+
+  slides(position, is_flipped, gap / 2, length)
+  a = pivot - length - near
+  b = source_pivot - length - source_near
+  laps_add(a, b, length)
+  laps_add(
+    a - signed(b, is_flipped),
+    2 * ((if is_flipped { length - 1 - position } else { position }) + gap / 2 - to),
+    length,
+  )
+}
+
+proof fn slides(position: Int, is_flipped: Bool, distance: Int, length: Side) {
+  require 0 <= position < length
+
+  spec start = if is_flipped { length - 1 - position } else { position }
+  spec to = along_axis(position, is_flipped, distance.floor_mod(length), length)
+  claim is_whole_laps(2 * (start + distance - to), length)
+
+  laps(distance.floor_div(length), length)
+  laps(distance.floor_div(length) + 1, length)
+}
+
+proof fn laps(count: Int, length: Side) {
+  claim is_whole_laps(2 * length * count, length)
+
+  unfold is_whole_laps(2 * length * count, length)
+}
+
+proof fn laps_add(a: Int, b: Int, length: Side) {
+  require is_whole_laps(a, length), is_whole_laps(b, length)
+  claim is_whole_laps(a + b, length) and is_whole_laps(a - b, length)
+
+  unfold is_whole_laps(a, length)
+  unfold is_whole_laps(b, length)
+  laps(a / (2 * length) + b / (2 * length), length)
+  laps(a / (2 * length) - b / (2 * length), length)
+}
+
+pub proof fn inverse_is_mutual(motion: Motion) { claim motion.inverse().inverse() == motion }
+
+proof fn inverse_moves_back(motion: Motion, cell: Cell) {
+  require motion.shape.has(cell)
+  claim motion.inverse().moved(motion.moved(cell)) == cell
+}
+
+pub proof fn inverse_undoes(motion: Motion, index: Int) {
+  require 0 <= index < motion.shape.cell_count()
+  claim motion.inverse().target(motion.target(index)) == index
+
+  inverse_moves_back(motion, motion.shape.cell_at(index))
+}
