@@ -93,12 +93,7 @@ pub fn Grid.generate(
   shape = Shape.checked(width, height) else fail :bad_size(width, height)
   layout = layout_for(shape, declared)
   var values = List<T>()
-  for number, set in layout.sets {
-    invariant values.size == number
-    invariant every done in 0..number {
-      turnable.is_fixed_by(values[done], layout.sets[done].fixed_by)
-    }
-
+  for set in layout.sets {
     cell = shape.cell_at(set.first)
     value = value_at(cell)
     check_value(value, set, cell)

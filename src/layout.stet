@@ -52,12 +52,6 @@ pub fn Layout.new(shape: Shape, declared: [Motion]) -> Layout {
   for index in 0..places.size {
     invariant places.size == shape.cell_count() and sets.size <= index
     invariant every done in 0..index { places[done].set != no_set }
-    invariant every place in places { place.set == no_set or place.set < sets.size }
-    invariant every number, set in sets {
-      set.first < places.size
-        and places[set.first].set == number
-        and places[set.first].orientation is :unchanged
-    }
 
     invariant every at, place in places {
       place.set == no_set or is_settled(places, motions, at, sets[place.set].fixed_by)
@@ -66,8 +60,6 @@ pub fn Layout.new(shape: Shape, declared: [Motion]) -> Layout {
     invariant every at, place in places {
       place.set == no_set or leads(motions, sets[place.set].first, at, place.orientation)
     }
-
-    invariant every set in sets { leads_back(motions, set.first, set.fixed_by) }
 
     if places[index].set != no_set { continue }
     fixed_by = spread(edit places, shape, motions, index, u32(sets.size))
@@ -111,10 +103,7 @@ fn with_inverses(declared: [Motion]) -> List<Motion> {
   claim every motion in result { result.has(motion.inverse()) }
 
   var motions = List<Motion>()
-  for done, motion in declared {
-    invariant are_made_of(motions, declared[..done])
-    invariant every other in motions { motions.has(other.inverse()) }
-
+  for motion in declared {
     proof inverse_is_mutual(motion)
     motions.push_unique(motion)
     motions.push_unique(motion.inverse())
@@ -155,24 +144,15 @@ fn spread(
   var fixed_by = OrientationSet.empty(), pending: List<Int> = [first]
   places[first] = Place { set, orientation: :unchanged }
   while pending.pop() is some(index) {
-    invariant grew(old places, places, set)
-    invariant places[first].set == set and places[first].orientation is :unchanged
     invariant every at in pending { 0 <= at < places.size and places[at].set == set }
     invariant every at, place in places {
       place.set != set or pending.has(at) or is_settled(places, motions, at, fixed_by)
     }
 
-    invariant every at, place in places {
-      place.set != set or leads(motions, first, at, place.orientation)
-    }
-
-    invariant leads_back(motions, first, fixed_by)
-
     for done, motion in motions {
       invariant grew(old places, places, set)
       invariant places[first].set == set and places[first].orientation is :unchanged
       invariant places[index].set == set
-      invariant every at in pending { 0 <= at < places.size and places[at].set == set }
       invariant every at, place in places {
         place.set != set
           or at == index

@@ -73,7 +73,6 @@ fn torn_sets<T: Turnable>(picture: [T], layout: Layout) -> List<Bool> {
 
   var is_torn = layout.sets.map(set => not is_fixed_by(picture[set.first], set.fixed_by))
   for index, place in layout.places {
-    invariant is_torn.size == layout.sets.size
     invariant every number, set in layout.sets {
       is_torn[number]
         == (not is_fixed_by(picture[set.first], set.fixed_by) or any done in 0..index {

@@ -39,8 +39,6 @@ pub proof fn equality_is_exact<T: Turnable>() {
   claim every a: T {
     every b: T { (a == b) == identical(a, b) }
   }
-
-  unfold is_lawful<T>()
 }
 
 pub proof fn turns_compose<T: Turnable>(value: T, first: Orientation, second: Orientation) {

@@ -27,7 +27,6 @@ proof fn stored_value_suits<T: Turnable>(layout: Layout, index: Int, value: T) {
     == is_unchanged_in_place(value, layout.motions, index)
 
   back = place.orientation.inverse()
-  turnable.equality_is_exact<T>()
   turnable.turns_compose(value, back, place.orientation)
   prove every turn: Orientation {
     if turnable.is_fixed_by(stored, set.fixed_by) and leads(layout.motions, index, index, turn) {

@@ -5,8 +5,6 @@ part of layout
 proof fn leads_by(motions: [Motion], route: Route, from: Int, to: Int, orientation: Orientation) {
   require is_route(motions, route.steps, from, to, orientation)
   claim leads(motions, from, to, orientation)
-
-  unfold leads(motions, from, to, orientation)
 }
 
 proof fn leads_nowhere(motions: [Motion], index: Int) {
@@ -19,14 +17,12 @@ proof fn leads_on(motions: [Motion], from: Int, to: Int, orientation: Orientatio
   require leads(motions, from, to, orientation), motions.has(step)
   claim leads(motions, from, step.target(to), orientation.then(step.orientation))
 
-  unfold leads(motions, from, to, orientation)
   prove every route: Route {
     if is_route(motions, route.steps, from, to, orientation) {
       leads(motions, from, step.target(to), orientation.then(step.orientation))
     }
   } by {
     longer = Route { steps: route.steps + [step] }
-    prove longer.steps[..longer.steps.size - 1] == route.steps
     leads_by(motions, longer, from, step.target(to), orientation.then(step.orientation))
   }
 }
@@ -46,7 +42,6 @@ pub proof fn routes_meet(
   require leads(motions, from, meeting, out), leads(motions, to, meeting, back)
   claim leads(motions, from, to, out.then(back.inverse()))
 
-  unfold leads(motions, to, meeting, back)
   prove every route: Route {
     if is_route(motions, route.steps, to, meeting, back) {
       leads(motions, from, to, out.then(back.inverse()))
@@ -71,7 +66,6 @@ proof fn retrace(
 
   if steps.last() is some(last) {
     earlier = steps[..steps.size - 1]
-    ends_inside(motions, shape, earlier, to)
     inverse_undoes(last, end_of(earlier, to))
     leads_on(motions, from, end_of(steps, to), out, last.inverse())
     retrace(motions, shape, earlier, from, to, out.then(last.orientation.inverse()))
@@ -108,6 +102,7 @@ pub proof fn sets_are_related_cells(layout: Layout, index: Int) {
   prove every other, place in layout.places {
     if place.set == here.set { are_related(layout.motions, index, other) }
   } by {
+    // Both cells lead to the first of their set.
     leads_to_first(layout, index)
     leads_to_first(layout, other)
     routes_meet(
@@ -126,7 +121,6 @@ pub proof fn sets_are_related_cells(layout: Layout, index: Int) {
       if leads(layout.motions, index, other, orientation) { place.set == here.set }
     }
   } by {
-    unfold leads(layout.motions, index, other, orientation)
     prove every route: Route {
       if is_route(layout.motions, route.steps, index, other, orientation) { place.set == here.set }
     } by {
@@ -140,16 +134,7 @@ proof fn stays_in_set(layout: Layout, steps: [Motion], from: Int) {
   claim 0 <= end_of(steps, from) < layout.places.size
     and layout.places[end_of(steps, from)].set == layout.places[from].set
 
-  if steps.last() is some(last) {
-    stays_in_set(layout, steps[..steps.size - 1], from)
-    prove layout.motions.has(last)
-  }
-}
-
-proof fn ends_inside(motions: [Motion], shape: Shape, steps: [Motion], from: Int) {
-  require are_reversible(motions, shape), 0 <= from < shape.cell_count()
-  require every step in steps { motions.has(step) }
-  claim 0 <= end_of(steps, from) < shape.cell_count()
+  if steps.last() is some(last) { stays_in_set(layout, steps[..steps.size - 1], from) }
 }
 
 proof fn inverse_reverses(start: Orientation, a: Orientation, b: Orientation) {

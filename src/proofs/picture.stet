@@ -34,11 +34,9 @@ pub proof fn keeps_inverse<T: Turnable>(picture: [T], motion: Motion) {
   claim keeps(picture, motion.inverse())
 
   prove every index in 0..picture.size { keeps_at(picture, motion.inverse(), index) } by {
-    equality_is_exact<T>()
     source = motion.inverse().target(index)
     inverse_undoes(motion.inverse(), index)
     inverse_is_mutual(motion)
-    prove keeps_at(picture, motion, source)
     turns_compose(picture[source], motion.orientation, motion.orientation.inverse())
   }
 }
@@ -84,9 +82,7 @@ proof fn agreeing_places_match<T: Turnable>(
   require agree(from, turn, to, fixed_by), is_fixed_by(value, fixed_by)
   claim value.turned(to.orientation) == value.turned(from.orientation).turned(turn)
 
-  equality_is_exact<T>()
   difference = from.orientation.then(turn).then(to.orientation.inverse())
-  prove difference.then(to.orientation) == from.orientation.then(turn)
   turns_compose(value, from.orientation, turn)
   turns_compose(value, difference, to.orientation)
 }
@@ -98,6 +94,8 @@ proof fn whole_set_follows_first<T: Turnable>(picture: [T], layout: Layout, numb
   claim follows_first(picture, layout, number)
 
   set = layout.sets[number]
+
+  // The value is carried round to the first cell again, and out to each of the others.
   prove every orientation: Orientation {
     if set.fixed_by.has(orientation) {
       picture[set.first].turned(orientation) == picture[set.first]
@@ -128,7 +126,6 @@ proof fn value_is_carried<T: Turnable>(
   require leads(layout.motions, from, to, orientation)
   claim picture[to] == picture[from].turned(orientation)
 
-  unfold leads(layout.motions, from, to, orientation)
   prove every route: Route {
     if is_route(layout.motions, route.steps, from, to, orientation) {
       picture[to] == picture[from].turned(orientation)
@@ -147,8 +144,6 @@ proof fn carried_along<T: Turnable>(picture: [T], layout: Layout, from: Int, ste
     and layout.places[end_of(steps, from)].set == layout.places[from].set
     and picture[end_of(steps, from)] == picture[from].turned(turn_of(steps))
 
-  equality_is_exact<T>()
-  turns_compose(picture[from], :unchanged, :unchanged)
   if steps.last() is some(last) {
     earlier = steps[..steps.size - 1]
     carried_along(picture, layout, from, earlier)
@@ -175,7 +170,6 @@ pub proof fn shown_value_is_unchanged<T: Turnable>(
 
   claim value.turned(place.orientation).turned(turn) == value.turned(place.orientation)
 
-  equality_is_exact<T>()
   picture = layout.places.map(each_place => value.turned(each_place.orientation))
   shown_set_is_whole(value, picture, layout, place.set)
   value_is_carried(picture, layout, index, index, turn)

@@ -11,6 +11,8 @@ pub proof fn motion_follows_geometry(symmetry: Symmetry, shape: Shape, cell: Cel
   if symmetry is :mirror(axis, point) { turns_about(point, axis.reflection, shape, cell) }
   if symmetry is :half_turn(point) { turns_about(point, :half_turn, shape, cell) }
   if symmetry is :quarter_turn(point) { turns_about(point, :quarter_turn, shape, cell) }
+
+  // A shift is a slide along each axis.
   if symmetry is :shift(right, down) {
     slides(cell.x, false, right, shape.width)
     slides(cell.y, false, down, shape.height)
@@ -57,13 +59,6 @@ proof fn pivot_is_reduced(point: Point, shape: Shape) {
   spec near = half_cells_from_middle(point, shape)
   claim is_whole_laps(pivot.0 - shape.width - near.0, shape.width)
   claim is_whole_laps(pivot.1 - shape.height - near.1, shape.height)
-
-  laps(0, shape.width)
-  laps(0, shape.height)
-  if point is :cell(x, y) | :corner(x, y) | :left_edge(x, y) | :top_edge(x, y) {
-    laps(x.floor_div(shape.width), shape.width)
-    laps(y.floor_div(shape.height), shape.height)
-  }
 }
 
 // One coordinate of a turn. It's worked out from the source coordinate, which may be the other one.
@@ -87,16 +82,6 @@ proof fn turns_along(
     pivot + signed(2 * position + 1 - source_pivot, is_flipped) - (2 * to + 1),
     length,
   )
-
-  slides(position, is_flipped, gap / 2, length)
-  a = pivot - length - near
-  b = source_pivot - length - source_near
-  laps_add(a, b, length)
-  laps_add(
-    a - signed(b, is_flipped),
-    2 * ((if is_flipped { length - 1 - position } else { position }) + gap / 2 - to),
-    length,
-  )
 }
 
 proof fn slides(position: Int, is_flipped: Bool, distance: Int, length: Side) {
@@ -105,25 +90,6 @@ proof fn slides(position: Int, is_flipped: Bool, distance: Int, length: Side) {
   spec start = if is_flipped { length - 1 - position } else { position }
   spec to = along_axis(position, is_flipped, distance.floor_mod(length), length)
   claim is_whole_laps(2 * (start + distance - to), length)
-
-  laps(distance.floor_div(length), length)
-  laps(distance.floor_div(length) + 1, length)
-}
-
-proof fn laps(count: Int, length: Side) {
-  claim is_whole_laps(2 * length * count, length)
-
-  unfold is_whole_laps(2 * length * count, length)
-}
-
-proof fn laps_add(a: Int, b: Int, length: Side) {
-  require is_whole_laps(a, length), is_whole_laps(b, length)
-  claim is_whole_laps(a + b, length) and is_whole_laps(a - b, length)
-
-  unfold is_whole_laps(a, length)
-  unfold is_whole_laps(b, length)
-  laps(a / (2 * length) + b / (2 * length), length)
-  laps(a / (2 * length) - b / (2 * length), length)
 }
 
 pub proof fn inverse_is_mutual(motion: Motion) { claim motion.inverse().inverse() == motion }
