@@ -73,10 +73,16 @@ pub fn Layout.new(shape: Shape, declared: [Motion]) -> Layout {
 // which takes time in proportion to the set and saves keeping a second table of every cell.
 pub fn Layout.cells_with(self, index: Int) -> List<Int> {
   require 0 <= index < @places.size
+  claim terminates
 
   var found = Set.of([index]), pending: List<Int> = [index]
   while pending.pop() is some(from) {
+    decreases pending.size + max_cells - found.size
+
+    spec surplus = pending.size - found.size
     for motion in @motions {
+      invariant pending.size - found.size == surplus
+
       image = motion.image(from)
       if found.add(image) { pending.push(image) }
     }
@@ -128,6 +134,7 @@ fn spread(
     place.set == no_set or every motion in motions { places[motion.target(index)].set != no_set }
   }
 
+  claim terminates
   claim grew(old places, places, set)
   claim places[first].set == set and places[first].orientation is :unchanged
   claim every index, place in places {
@@ -144,12 +151,15 @@ fn spread(
   var fixed_by = OrientationSet.empty(), pending: List<Int> = [first]
   places[first] = Place { set, orientation: :unchanged }
   while pending.pop() is some(index) {
+    decreases pending.size + unplaced_count(places)
     invariant every at in pending { 0 <= at < places.size and places[at].set == set }
     invariant every at, place in places {
       place.set != set or pending.has(at) or is_settled(places, motions, at, fixed_by)
     }
 
+    spec work_left = pending.size + unplaced_count(places)
     for done, motion in motions {
+      invariant pending.size + unplaced_count(places) == work_left
       invariant grew(old places, places, set)
       invariant places[first].set == set and places[first].orientation is :unchanged
       invariant places[index].set == set
@@ -269,3 +279,5 @@ spec fn grew(before: [Place], after: [Place], set: u32) -> Bool {
     place == before[index] or (before[index].set == no_set and place.set == set)
   }
 }
+
+spec fn unplaced_count(places: [Place]) -> Int { places.count(place => place.set == no_set) }
