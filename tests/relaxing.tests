@@ -1,4 +1,4 @@
-import symgrid { Arrow, Grid, Symmetry }
+import symgrid { Arrow, Grid, Symmetry, Vector }
 
 const left_right: Symmetry = :mirror(:vertical, :middle)
 const top_bottom: Symmetry = :mirror(:horizontal, :middle)
@@ -47,4 +47,25 @@ test "a relaxed symmetry is still enforced if the others imply it" {
 test "a quarter turn enforces a half turn, even at its center" {
   grid = Grid<Int>.new(3, 3, 0, [:quarter_turn(:middle)])
   expect grid.enforces(:half_turn(:middle)) and not grid.enforces(left_right)
+}
+
+// The proofs leave floats out, and turning a vector can change the sign of a zero.
+test "a field of vectors survives having a symmetry relaxed and added again" (x: F64, y: F64) {
+  value = Vector { x, y }
+  var grid = Grid<Vector>.new(3, 3, Vector { x: 0.0, y: 0.0 }, [left_right, :quarter_turn(:middle)])
+  if x.is_nan() or y.is_nan() {
+    expect grid.set(1, 0, value) fails :not_a_number(_)
+    return
+  }
+
+  if x != 0.0 { expect grid.set(1, 0, value) fails :value_not_symmetric(_) }
+  grid.set(1, 0, Vector { x: -0.0, y })
+  grid.set(2, 2, Vector { x, y: x })
+  rows = grid.rows()
+  expect rows[1][2] == Vector { x: -y, y: 0.0 } and rows[0][2] == Vector { x, y: -x }
+
+  grid.relax(:quarter_turn(:middle))
+  expect grid.rows() == rows and grid.has_symmetry(:quarter_turn(:middle))
+  grid.add(:quarter_turn(:middle))
+  expect grid.rows() == rows
 }
