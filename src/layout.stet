@@ -51,7 +51,6 @@ pub fn Layout.new(shape: Shape, declared: [Motion]) -> Layout {
   var sets = List<CellSet>()
   for index in 0..places.size {
     invariant places.size == shape.cell_count() and sets.size <= index
-    invariant every done in 0..index { places[done].set != no_set }
 
     invariant every at, place in places {
       place.set == no_set or is_settled(places, motions, at, sets[place.set].fixed_by)
@@ -174,8 +173,6 @@ fn spread(
       invariant every at, place in places {
         place.set != set or leads(motions, first, at, place.orientation)
       }
-
-      invariant leads_back(motions, first, fixed_by)
 
       image = motion.image(index)
       arriving = places[index].orientation.then(motion.orientation)

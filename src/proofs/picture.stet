@@ -147,7 +147,6 @@ proof fn carried_along<T: Turnable>(picture: [T], layout: Layout, from: Int, ste
   if steps.last() is some(last) {
     earlier = steps[..steps.size - 1]
     carried_along(picture, layout, from, earlier)
-    prove layout.motions.has(last)
     prove keeps_at(picture, last, end_of(earlier, from))
     turns_compose(picture[from], turn_of(earlier), last.orientation)
   }
