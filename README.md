@@ -81,6 +81,8 @@ test "tiles turn consistently" (tile: Tile) { expect symgrid.turns_consistently(
 ```
 Keep that test. The grid trusts that two turns in a row have the effect of their combination, and can't keep its symmetry if they don't.
 
+To turn a step or an offset, `orientation.apply(x, y)` returns where it points afterward. It requires that a coordinate which it negates isn't `Int.min_value()`, whose opposite doesn't fit in an Int, and panics if it is. So give such a field a range, as in `Int where it > Int.min_value()`.
+
 ## What's proved
 These hold for calls that return, and for any type of value that turns consistently and has no floats. The integers, Bool, Char, Text, `Arrow`, `Arrow?`, `Orientation` and `Orientation?` are proved to be such types.
 - The expanded grid has every declared symmetry, and a symmetry that's accepted takes each cell where geometry says.

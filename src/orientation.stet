@@ -25,8 +25,13 @@ table from_parts(swaps_axes: Bool, flips_x: Bool, flips_y: Bool) -> Orientation 
   true  | true  | true  => :antidiagonal_mirror
 }
 
-// Returns where a step of x to the right and y down points afterward.
+// Returns where a step of x to the right and y down points afterward. The smallest Int has no
+// opposite, so it can't be a coordinate that the orientation negates.
 pub fn Orientation.apply(self, x: Int, y: Int) -> (Int, Int) {
+  require not @flips_x or (if @swaps_axes { y } else { x }) > Int.min_value()
+  require not @flips_y or (if @swaps_axes { x } else { y }) > Int.min_value()
+  claim result == step_after(self, x, y)
+
   (across, down) = if @swaps_axes { (y, x) } else { (x, y) }
   (if @flips_x { -across } else { across }, if @flips_y { -down } else { down })
 }
@@ -88,3 +93,17 @@ pub fn OrientationSet.generates(self, wanted: Orientation) -> Bool {
 }
 
 fn bit_of(orientation: Orientation) -> u8 { u8(1) << Int(orientation) }
+
+// What each orientation's name means, with no use of the table's columns.
+pub spec fn step_after(orientation: Orientation, x: Int, y: Int) -> (Int, Int) {
+  match orientation {
+    :unchanged => (x, y)
+    :quarter_turn => (-y, x)
+    :half_turn => (-x, -y)
+    :three_quarter_turn => (y, -x)
+    :vertical_mirror => (-x, y)
+    :horizontal_mirror => (x, -y)
+    :diagonal_mirror => (y, x)
+    :antidiagonal_mirror => (-y, -x)
+  }
+}

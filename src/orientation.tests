@@ -3,6 +3,17 @@ test "each orientation moves a step as its name says" {
     == [(2, 1), (-1, 2), (-2, -1), (1, -2), (-2, 1), (2, -1), (1, 2), (-1, -2)]
 }
 
+test "a step can be turned whenever the answer fits in an Int" {
+  (low, high) = (Int.min_value(), Int.max_value())
+  expect Orientation.half_turn.apply(high, -high) == (-high, high)
+  expect Orientation.unchanged.apply(low, low) == (low, low)
+  expect Orientation.diagonal_mirror.apply(low, low) == (low, low)
+  expect Orientation.quarter_turn.apply(low, high) == (-high, low)
+  expect Orientation.three_quarter_turn.apply(high, low) == (low, -high)
+  expect Orientation.vertical_mirror.apply(high, low) == (-high, low)
+  expect Orientation.horizontal_mirror.apply(low, high) == (low, -high)
+}
+
 test "`then` does one and then the other" {
   first = each(Orientation.all)
   second = each(Orientation.all)
