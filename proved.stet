@@ -1,8 +1,9 @@
 // The package's claims about values suppose that their type is lawful. This shows that the
-// package's own types are, apart from those with floats.
+// package's own types are, apart from those with floats. A type that turned the wrong way, or not
+// at all, could be lawful too, so it also says how each one turns.
 
-import ./src/orientation { Orientation }
-import ./src/turnable { Arrow, is_lawful }
+import ./src/orientation { Orientation, step_after }
+import ./src/turnable { Arrow, Turnable, is_lawful }
 
 pub proof fn directed_types_are_lawful() {
   claim is_lawful<Arrow>() and is_lawful<Arrow?>()
@@ -13,4 +14,35 @@ pub proof fn plain_types_are_lawful() {
   claim is_lawful<Bool>() and is_lawful<Char>() and is_lawful<Text>()
   claim is_lawful<Int>() and is_lawful<i8>() and is_lawful<i16>() and is_lawful<i32>()
   claim is_lawful<u8>() and is_lawful<u16>() and is_lawful<u32>() and is_lawful<u64>()
+}
+
+pub proof fn arrows_turn_as_steps_do(arrow: Arrow, turn: Orientation) {
+  claim (arrow.turned(turn).x, arrow.turned(turn).y) == step_after(turn, arrow.x, arrow.y)
+}
+
+// Each point of the motif is laid in its cell, and then turned with the cell.
+pub proof fn motifs_turn_with_their_cells(motif: Orientation, turn: Orientation, x: Int, y: Int) {
+  spec laid = step_after(motif, x, y)
+  claim step_after(motif.turned(turn), x, y) == step_after(turn, laid.0, laid.1)
+}
+
+pub proof fn optionals_turn_what_they_hold<T: Turnable>(value: T?, turn: Orientation) {
+  claim if value is some(held) {
+    identical(value.turned(turn), some(held.turned(turn)))
+  } else {
+    value.turned(turn) is none
+  }
+}
+
+pub proof fn plain_types_have_no_direction() {
+  claim never_turns<Bool>() and never_turns<Char>() and never_turns<Text>()
+  claim never_turns<Int>() and never_turns<i8>() and never_turns<i16>() and never_turns<i32>()
+  claim never_turns<u8>() and never_turns<u16>() and never_turns<u32>() and never_turns<u64>()
+  claim never_turns<F32>() and never_turns<F64>()
+}
+
+spec fn never_turns<T: Turnable>() -> Bool {
+  every value: T {
+    every turn: Orientation { identical(value.turned(turn), value) }
+  }
 }

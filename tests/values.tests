@@ -1,0 +1,82 @@
+import symgrid { Arrow, Grid, Orientation, Turnable, Vector }
+
+// Writes one cell of a grid that has all eight symmetries of a square. Returns what its images
+// show, in the order of `Orientation.all`.
+fn images_of<T: Turnable>(value: T) -> List<T> {
+  var grid = Grid<T?>.new(4, 4, none, [:quarter_turn(:middle), :mirror(:vertical, :middle)])
+  grid.set(1, 0, some(value))
+  rows = grid.rows()
+  images = [(1, 0), (3, 1), (2, 3), (0, 2), (2, 0), (1, 3), (0, 1), (3, 2)]
+  images.filter_map(((x, y)) => rows[y][x])
+}
+
+fn expect_no_direction<T: Turnable>(value: T) {
+  expect images_of(value) == List.filled(8, value)
+
+  center = Grid<T>.new(1, 1, value, [:quarter_turn(:middle), :mirror(:vertical, :middle)])
+  expect center.get(0, 0) == some(value)
+}
+
+test "a value with no direction looks the same in every cell, and suits a turning center" {
+  expect_no_direction(true)
+  expect_no_direction(false)
+  expect_no_direction<Char>('/')
+  expect_no_direction<Text>("ab")
+  expect_no_direction<Int>(-3)
+  expect_no_direction<i8>(-3)
+  expect_no_direction<i16>(-3)
+  expect_no_direction<i32>(-3)
+  expect_no_direction<u8>(3)
+  expect_no_direction<u16>(3)
+  expect_no_direction<u32>(3)
+  expect_no_direction<u64>(3)
+  expect_no_direction<F32>(1.5)
+  expect_no_direction<F64>(1.5)
+  expect_no_direction(F64.infinity())
+}
+
+test "a motif is turned with its cell" {
+  expect images_of(Orientation.unchanged) == Orientation.all
+
+  // Here the order matters: the motif is flipped first, and its cell is turned afterward.
+  expect images_of(Orientation.vertical_mirror) == [
+    :vertical_mirror,
+    :antidiagonal_mirror,
+    :horizontal_mirror,
+    :diagonal_mirror,
+    :unchanged,
+    :half_turn,
+    :three_quarter_turn,
+    :quarter_turn,
+  ]
+}
+
+test "a mirror line takes no motif" {
+  var grid = Grid<Orientation?>.new(3, 1, none, [:mirror(:vertical, :middle)])
+  expect grid.set(1, 0, each(Orientation.all)) fails :value_not_symmetric(_)
+}
+
+test "each arrow points where its name says" {
+  arrow = each(Arrow.all)
+  expect (arrow.x == 1, arrow.x == -1) == (arrow.name.contains("east"), arrow.name.contains("west"))
+  expect (arrow.y == 1, arrow.y == -1)
+    == (arrow.name.contains("south"), arrow.name.contains("north"))
+}
+
+test "a vector is turned with its cell, and keeps its length" {
+  expect images_of(Vector { x: 2.5, y: 0.5 }).map(vector => (vector.x, vector.y)) == [
+    (2.5, 0.5),
+    (-0.5, 2.5),
+    (-2.5, -0.5),
+    (0.5, -2.5),
+    (-2.5, 0.5),
+    (2.5, -0.5),
+    (0.5, 2.5),
+    (-0.5, -2.5),
+  ]
+}
+
+test "floats have to agree exactly" {
+  expect Grid<F64>.from_rows([[1.0, 1.0 + F64.epsilon()]], [:shift(1, 0)]) fails :conflicts(_)
+  expect Grid<F64>.from_rows([[0.0, -0.0]], [:shift(1, 0)]).stored_count() == 1
+}
