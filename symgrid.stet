@@ -275,7 +275,12 @@ pub fn Grid.symmetries_among(self, candidates: [Symmetry]) -> List<Symmetry> {
 pub fn Grid.usual_candidates(self) -> List<Symmetry> { symmetries.usual_candidates(@layout.shape) }
 
 // Whether a value keeps Turnable's rules. Call it from the tests of a type of your own.
-pub fn turns_consistently<T: Turnable>(value: T) -> Bool { turnable.turns_consistently(value) }
+pub fn turns_consistently<T: Turnable>(value: T) -> Bool {
+  // These are the rules that `is_lawful` asks of every value.
+  claim result == turnable.keeps_turning_rules(value)
+
+  turnable.turns_consistently(value)
+}
 
 fn Grid.shown_at(self, index: Int) -> T {
   place = @layout.places[index]

@@ -17,6 +17,14 @@ pub fn turns_consistently<T: Turnable>(value: T) -> Bool {
   })
 }
 
+pub spec fn keeps_turning_rules<T: Turnable>(value: T) -> Bool {
+  value.turned(:unchanged) == value and every first: Orientation {
+    every second: Orientation {
+      value.turned(first).turned(second) == value.turned(first.then(second))
+    }
+  }
+}
+
 // Every value of the type keeps those rules, and equal values are the same, which rules out floats.
 // The package's claims about values are for such types.
 pub spec fn is_lawful<T: Turnable>() -> Bool {
@@ -24,14 +32,7 @@ pub spec fn is_lawful<T: Turnable>() -> Bool {
 
   (every a: T {
     every b: T { (a == b) == identical(a, b) }
-  })
-    and every value: T {
-      value.turned(:unchanged) == value and every first: Orientation {
-        every second: Orientation {
-          value.turned(first).turned(second) == value.turned(first.then(second))
-        }
-      }
-    }
+  }) and every value: T { keeps_turning_rules(value) }
 }
 
 pub proof fn equality_is_exact<T: Turnable>() {

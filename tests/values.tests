@@ -80,3 +80,28 @@ test "floats have to agree exactly" {
   expect Grid<F64>.from_rows([[1.0, 1.0 + F64.epsilon()]], [:shift(1, 0)]) fails :conflicts(_)
   expect Grid<F64>.from_rows([[0.0, -0.0]], [:shift(1, 0)]).stored_count() == 1
 }
+
+// Every turn resets it, so two turns do agree with their combination.
+data Forgetful { height: Int }
+
+Forgetful is Turnable {
+  fn turned(self, _orientation: Orientation) -> Forgetful { Forgetful { height: 0 } }
+}
+
+test "a value that `:unchanged` changes doesn't turn consistently" {
+  expect not symgrid.turns_consistently(Forgetful { height: 1 })
+  expect symgrid.turns_consistently(Forgetful { height: 0 })
+}
+
+// It has `then` the wrong way round, which only shows when two different turns are combined.
+data Backward { laid: Orientation }
+
+Backward is Turnable {
+  fn turned(self, orientation: Orientation) -> Backward {
+    Backward { laid: orientation.then(@laid) }
+  }
+}
+
+test "a value that combines turns in the wrong order doesn't turn consistently" {
+  expect not symgrid.turns_consistently(Backward { laid: each(Orientation.all) })
+}
