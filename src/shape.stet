@@ -15,12 +15,15 @@ pub type Side = Int where 1 <= it <= max_cells
 pub data Shape { width: Side, height: Side } where width <= max_cells / height
 
 pub fn Shape.checked(width: Int, height: Int) -> Shape? {
+  claim (result is not none) == is_allowed_size(width, height)
+  claim if result is some(shape) { shape.width == width and shape.height == height }
+
   if width < 1 or height < 1 or width > max_cells / height { return none }
   Shape { width, height }
 }
 
 pub fn Shape.cell_count(self) -> Int {
-  claim 1 <= result <= max_cells
+  claim 1 <= result <= max_cells and result == @width * @height
 
   @width * @height
 }
@@ -40,4 +43,9 @@ pub fn Shape.cell_at(self, index: Int) -> Cell {
   claim @has(result) and result.y * @width + result.x == index
 
   Cell { x: index % @width, y: index / @width }
+}
+
+// The limit is written out, so that a change to `max_cells` doesn't change what's claimed.
+pub spec fn is_allowed_size(width: Int, height: Int) -> Bool {
+  width >= 1 and height >= 1 and width * height <= 4_294_967_295
 }

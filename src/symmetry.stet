@@ -37,7 +37,12 @@ pub data Motion { shape: Shape, orientation: Orientation, right: Int, down: Int 
     shape.width == shape.height or not orientation.swaps_axes
 
 pub fn Motion.of(symmetry: Symmetry, shape: Shape) -> Motion fails Misfit {
-  claim if succeeds { result.shape == shape }
+  claim if succeeds {
+    result.shape == shape and result.orientation == orientation_of(symmetry)
+  }
+
+  claim succeeds == (misfit_of(symmetry, shape) is none)
+  claim if fails misfit { misfit_of(symmetry, shape) == some(misfit) }
 
   match symmetry {
     :mirror(axis, point) => around(point, axis.reflection, shape)
@@ -64,6 +69,8 @@ pub fn Motion.inverse(self) -> Motion {
 }
 
 pub fn fits(symmetry: Symmetry, shape: Shape) -> Bool {
+  claim result == (misfit_of(symmetry, shape) is none)
+
   _ = Motion.of(symmetry, shape) catch _ { return false }
   true
 }
@@ -150,6 +157,31 @@ pub spec fn Motion.target(self, index: Int) -> Int {
   claim 0 <= result < @shape.cell_count()
 
   if 0 <= index < @shape.cell_count() { @shape.index_of(@moved(@shape.cell_at(index))) } else { 0 }
+}
+
+// A symmetry that exchanges rows and columns needs a square grid, and can't be on the middle of an
+// edge. Every other one fits every grid.
+pub spec fn misfit_of(symmetry: Symmetry, shape: Shape) -> Misfit? {
+  match symmetry {
+    :quarter_turn(point) | :mirror(:diagonal | :antidiagonal, point) => {
+      if shape.width != shape.height { return :needs_square_grid }
+      if point is :left_edge(_, _) | :top_edge(_, _) { :splits_cells } else { none }
+    }
+    :half_turn(_) | :mirror(:vertical | :horizontal, _) | :shift(_, _) => none
+  }
+}
+
+// How a symmetry turns the values that it moves.
+pub spec fn orientation_of(symmetry: Symmetry) -> Orientation {
+  match symmetry {
+    :mirror(:vertical, _) => :vertical_mirror
+    :mirror(:horizontal, _) => :horizontal_mirror
+    :mirror(:diagonal, _) => :diagonal_mirror
+    :mirror(:antidiagonal, _) => :antidiagonal_mirror
+    :half_turn(_) => :half_turn
+    :quarter_turn(_) => :quarter_turn
+    :shift(_, _) => :unchanged
+  }
 }
 
 // What a symmetry means, as geometry on a grid that wraps. This measures in half cells from the
