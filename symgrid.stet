@@ -10,7 +10,7 @@ import ./src/orientation as orientations
 import ./src/picture as pictures { keeps, keeps_all, lists_torn_cells, suit }
 import ./src/problem as problems
 import ./src/shape as shapes { Shape }
-import ./src/symmetry as symmetries { Motion }
+import ./src/symmetry as symmetries { Motion, misfit_of }
 import ./src/turnable { is_lawful }
 
 pub type Cell = shapes.Cell
@@ -130,6 +130,11 @@ pub fn Grid.set(edit self, x: Int, y: Int, value: T) fails Problem {
     succeeds == (is_inside and is_unchanged_in_place(value, @layout.motions, index))
   }
 
+  claim if not is_inside { fails :outside(blamed) and blamed == Cell { x, y } }
+  claim if is_inside and fails and is_lawful<T>() {
+    fails :value_not_symmetric(blamed) and blamed == Cell { x, y }
+  }
+
   claim if succeeds and is_lawful<T>() { @get(x, y) == some(value) }
   claim if succeeds {
     every other, shown in @expanded() {
@@ -187,6 +192,10 @@ pub fn Grid.add(edit self, symmetry: Symmetry) fails Problem {
 
   claim if is_lawful<T>() { succeeds == has(before, old @layout.shape, symmetry) }
   claim if is_lawful<T>() { @layout.shape == old @layout.shape and @expanded() == before }
+  claim if is_lawful<T>() and misfit_of(symmetry, old @layout.shape) is some(misfit) {
+    fails problem and problem == :does_not_fit(symmetry, misfit)
+  }
+
   claim if is_lawful<T>() and symmetries.fits(symmetry, old @layout.shape) and fails {
     fails :conflicts(_)
   }
@@ -202,17 +211,35 @@ pub fn Grid.add(edit self, symmetry: Symmetry) fails Problem {
 
 // Returns the conflicts that `add` would fail with, in the order of their first cells.
 pub fn Grid.conflicts(self, symmetry: Symmetry) -> List<Conflict> fails Problem {
+  claim if misfit_of(symmetry, @layout.shape) is some(misfit) {
+    fails problem and problem == :does_not_fit(symmetry, misfit)
+  } else {
+    succeeds
+  }
+
+  claim if is_lawful<T>() and succeeds {
+    result.is_empty() == has(@expanded(), @layout.shape, symmetry)
+  }
+
   claim if is_lawful<T>() and succeeds {
     are_conflicts(result, @expanded(), @layout.shape, @declared + [symmetry])
   }
 
-  pictures.conflicts(@picture(), layout_for(@layout.shape, @declared + [symmetry]))
+  stricter = @declared + [symmetry]
+  layout = layout_for(@layout.shape, stricter)
+  proof if is_lawful<T>() {
+    has_every_declared_symmetry(self)
+    declared_or_all_motions(@expanded(), layout, stricter)
+  }
+
+  pictures.conflicts(@picture(), layout)
 }
 
 // Stops keeping a declared symmetry. Every cell shows what it did before. The symmetry may be
 // worded differently, as `:shift(-2, 0)` is for `:shift(2, 0)`, and every wording of it is dropped.
 pub fn Grid.relax(edit self, symmetry: Symmetry) fails Problem {
   claim if fails { identical(self, old self) }
+  claim if fails problem { problem == :not_declared(symmetry) }
   claim succeeds
     == (old @declared).any(other => symmetries.is_same(other, symmetry, old @layout.shape))
   claim if (old @declared).has(symmetry) { succeeds and not @declared.has(symmetry) }
@@ -299,6 +326,10 @@ fn from_picture<T: Turnable>(picture: [T], shape: Shape, declared: [Symmetry]) -
   claim if succeeds { result.layout.shape == shape and result.declared == declared }
   claim if is_lawful<T>() { succeeds == has_all(picture, shape, declared) }
   claim if is_lawful<T>() and succeeds { result.expanded() == picture }
+  claim if is_lawful<T>() and not all_fit(declared, shape) {
+    fails problem and names_misfit(problem, declared, shape)
+  }
+
   claim if is_lawful<T>() and fails and all_fit(declared, shape) { fails :conflicts(_) }
   claim if is_lawful<T>() and fails :conflicts(listed) {
     are_conflicts(listed, picture, shape, declared)
@@ -322,6 +353,7 @@ fn from_picture<T: Turnable>(picture: [T], shape: Shape, declared: [Symmetry]) -
 
 fn layout_for(shape: Shape, declared: [Symmetry]) -> Layout fails Problem {
   claim succeeds == all_fit(declared, shape)
+  claim if fails problem { names_misfit(problem, declared, shape) }
   claim if succeeds { result.shape == shape and is_layout_for(result, declared) }
 
   var motions = List<Motion>()
@@ -364,6 +396,12 @@ spec fn has_all<T: Turnable>(picture: [T], shape: Shape, declared: [Symmetry]) -
 
 spec fn all_fit(declared: [Symmetry], shape: Shape) -> Bool {
   every symmetry in declared { Motion.of(symmetry, shape) succeeds }
+}
+
+spec fn names_misfit(problem: Problem, declared: [Symmetry], shape: Shape) -> Bool {
+  problem is :does_not_fit(symmetry, misfit)
+    and declared.has(symmetry)
+    and misfit_of(symmetry, shape) == some(misfit)
 }
 
 spec fn are_conflicts<T: Turnable>(
