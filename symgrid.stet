@@ -9,8 +9,8 @@ import ./src/layout as layouts { CellSet, Layout, are_related, leads }
 import ./src/orientation as orientations
 import ./src/picture as pictures { keeps, keeps_all, lists_torn_cells, suit }
 import ./src/problem as problems
-import ./src/shape as shapes { Shape }
-import ./src/symmetry as symmetries { Motion, misfit_of }
+import ./src/shape as shapes { Shape, is_allowed_size }
+import ./src/symmetry as symmetries { Motion, misfit_of, orientation_of }
 import ./src/turnable { is_lawful }
 
 pub type Cell = shapes.Cell
@@ -54,6 +54,16 @@ pub fn Grid.new(width: Int, height: Int, blank: T, declared: [Symmetry] = []) ->
     every value in result.expanded() { value == blank }
   }
 
+  claim if not is_allowed_size(width, height) {
+    fails problem and problem == :bad_size(width, height)
+  }
+
+  claim if is_lawful<T>() and Shape.checked(width, height) is some(shape) {
+    succeeds == every symmetry in declared {
+      misfit_of(symmetry, shape) is none and blank.turned(orientation_of(symmetry)) == blank
+    }
+  }
+
   shape = Shape.checked(width, height) else fail :bad_size(width, height)
   from_picture(List.filled(shape.cell_count(), blank), shape, declared)
 }
@@ -68,6 +78,14 @@ pub fn Grid.from_rows(rows: [List<T>], declared: [Symmetry] = []) -> Grid<T> fai
     }
   }
 
+  claim if is_lawful<T>() {
+    succeeds == (shape_of(rows) is some(shape) and has_all(joined(rows, shape), shape, declared))
+  }
+
+  claim if is_lawful<T>() and fails and shape_of(rows) is some(shape) and all_fit(declared, shape) {
+    fails :conflicts(listed) and are_conflicts(listed, joined(rows, shape), shape, declared)
+  }
+
   width = rows.first()?.size else 0
   if rows.find_where(row => row.size != width) is some(y) { fail :ragged_row(y) }
   shape = Shape.checked(width, rows.size) else fail :bad_size(width, rows.size)
@@ -76,6 +94,8 @@ pub fn Grid.from_rows(rows: [List<T>], declared: [Symmetry] = []) -> Grid<T> fai
     rows[cell.y][cell.x]
   })
 
+  prove shape_of(rows) == some(shape)
+  prove identical(picture[..], joined(rows, shape))
   from_picture(picture, shape, declared)
 }
 
@@ -90,10 +110,25 @@ pub fn Grid.generate(
     result.width() == width and result.height() == height and result.declared == declared
   }
 
+  claim if not is_allowed_size(width, height) {
+    fails problem and problem == :bad_size(width, height)
+  }
+
+  claim if succeeds and is_lawful<T>() {
+    every set in result.layout.sets {
+      result.expanded()[set.first] == value_at(result.layout.shape.cell_at(set.first))
+    }
+  }
+
   shape = Shape.checked(width, height) else fail :bad_size(width, height)
   layout = layout_for(shape, declared)
   var values = List<T>()
-  for set in layout.sets {
+  for done, set in layout.sets {
+    invariant values.size == done
+    invariant every number, stored in values {
+      identical(stored, value_at(shape.cell_at(layout.sets[number].first)))
+    }
+
     cell = shape.cell_at(set.first)
     value = value_at(cell)
     check_value(value, set, cell)
@@ -384,6 +419,23 @@ fn check_value<T: Turnable>(stored: T, set: CellSet, cell: Cell) fails Problem {
 // What every cell shows, in reading order.
 pub spec fn Grid.expanded(self) -> [T] {
   @layout.places.map(place => @values[place.set].turned(place.orientation))
+}
+
+// Rows have a shape if they make a rectangle of an allowed size.
+spec fn shape_of<T: Turnable>(rows: [List<T>]) -> Shape? {
+  first = try rows.first()
+  if every row in rows { row.size == first.size } {
+    Shape.checked(first.size, rows.size)
+  } else {
+    none
+  }
+}
+
+// The rows' values, in reading order.
+spec fn joined<T: Turnable>(rows: [List<T>], shape: Shape) -> [T] {
+  require shape_of(rows) == some(shape)
+
+  range_list(0, shape.cell_count()).map(index => rows[index / shape.width][index % shape.width])
 }
 
 spec fn has<T: Turnable>(picture: [T], shape: Shape, symmetry: Symmetry) -> Bool {
