@@ -3,6 +3,9 @@
 
 pub module
 
+must not panic
+must terminate
+
 part src/proofs/grid
 
 import ./src/layout as layouts { CellSet, Layout, are_related, leads }
@@ -129,7 +132,7 @@ pub fn Grid.generate(
       identical(stored, value_at(shape.cell_at(layout.sets[number].first)))
     }
 
-    cell = shape.cell_at(set.first)
+    cell = layout.first_cell(done)
     value = value_at(cell)
     check_value(value, set, cell)
     values.push(value)
@@ -345,6 +348,8 @@ pub fn turns_consistently<T: Turnable>(value: T) -> Bool {
 }
 
 fn Grid.shown_at(self, index: Int) -> T {
+  require 0 <= index < @layout.places.size
+
   place = @layout.places[index]
   @values[place.set].turned(place.orientation)
 }

@@ -45,9 +45,9 @@ fn main() {
   }
 
   // Where cells disagree, the first of them wins.
-  mended = Grid<Arrow?>.generate(15, 5, border.declared + [:shift(5, 0)], cell => {
-    border.get(cell.x, cell.y) else panic("both grids are the same size")
-  })
+  rows = border.rows()
+  var mended = Grid<Arrow?>.new(15, 5, none, border.declared + [:shift(5, 0)])
+  for cell in mended.representatives() { mended.set(cell.x, cell.y, rows[cell.y][cell.x]) }
 
   draw("\nRepeating again", mended)
 }

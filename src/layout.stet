@@ -3,7 +3,7 @@
 part proofs/layout
 
 import ./orientation { Orientation, OrientationSet }
-import ./shape { Shape, max_cells }
+import ./shape { Cell, Shape, max_cells }
 import ./symmetry { Motion, inverse_is_mutual, inverse_undoes }
 
 // A cell shows its set's value, turned by its orientation.
@@ -68,15 +68,24 @@ pub fn Layout.new(shape: Shape, declared: [Motion]) -> Layout {
   Layout { shape, motions, places, sets }
 }
 
+pub fn Layout.first_cell(self, set: Int) -> Cell {
+  require 0 <= set < @sets.size
+
+  @shape.cell_at(@sets[set].first)
+}
+
 // Returns the indexes of the cells in one cell's set, in order. It follows the motions afresh,
 // which takes time in proportion to the set and saves keeping a second table of every cell.
 pub fn Layout.cells_with(self, index: Int) -> List<Int> {
   require 0 <= index < @places.size
   claim terminates
+  claim every other in result { 0 <= other < @places.size }
 
   var found = Set.of([index]), pending: List<Int> = [index]
   while pending.pop() is some(from) {
     decreases pending.size + max_cells - found.size
+    invariant every at in pending { 0 <= at < @places.size }
+    invariant every at in found { 0 <= at < @places.size }
 
     spec surplus = pending.size - found.size
     for motion in @motions {

@@ -31,8 +31,9 @@ Problem is Shown {
       :not_a_number(cell) => "the value for {cell} holds a NaN, which no cell could agree with"
       :not_declared(symmetry) => "{symmetry} isn't one of the grid's declared symmetries"
       :conflicts(conflicts) => {
-        count = conflicts.sum(conflict => conflict.cells.size)
-        "the symmetry doesn't hold at {count.with_noun("cell", "cells")}"
+        count = conflicts.sum(conflict => i128(conflict.cells.size))
+        noun = if count == 1 { "cell" } else { "cells" }
+        "the symmetry doesn't hold at {"{count}".with_commas()} {noun}"
       }
     }
   }

@@ -108,7 +108,9 @@ fn Motion.moved(self, cell: Cell) -> Cell {
   }
 }
 
-fn along_axis(position: Int, is_flipped: Bool, slide: Int, length: Int) -> Int {
+fn along_axis(position: Int, is_flipped: Bool, slide: Int, length: Side) -> Int {
+  require 0 <= position < length, 0 <= slide < length
+
   slid = (if is_flipped { length - 1 - position } else { position }) + slide
   if slid < length { slid } else { slid - length }
 }

@@ -86,7 +86,7 @@ pub Arrow is Turnable {
       (-1, 1) => :southwest
       (-1, 0) => :west
       (-1, -1) => :northwest
-      else => panic("a turn takes a step to a neighbor to another such step")
+      else => never  // A turn takes a step to a neighbor to another such step.
     }
   }
 }

@@ -63,3 +63,10 @@ test "a problem's message has its details" {
 
   expect "{problem}" == message
 }
+
+test "a large count of conflicting cells is written with commas" {
+  var grid = Grid<Int>.new(1200, 1, 0)
+  grid.set(0, 0, 1)
+  expect grid.add(:shift(1, 0)) fails problem
+    and "{problem}" == "the symmetry doesn't hold at 1,200 cells"
+}
