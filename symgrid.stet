@@ -206,9 +206,22 @@ pub fn Grid.rows(self) -> List<List<T>> {
 // Returns the cells that a write to this one changes, in reading order and including itself. There
 // are none if it's outside the grid.
 pub fn Grid.matching_cells(self, x: Int, y: Int) -> List<Cell> {
+  claim every other in result { @layout.shape.has(other) }
+  claim if 0 <= x < @width() and 0 <= y < @height() {
+    every other in 0..@layout.places.size {
+      result.has(@layout.shape.cell_at(other))
+        == are_related(@layout.motions, y * @width() + x, other)
+    }
+  } else {
+    result.is_empty()
+  }
+
+  claim shapes.is_in_reading_order(result, @layout.shape)
+
   shape = @layout.shape
   cell = Cell { x, y }
   if not shape.has(cell) { return [] }
+  proof layouts.sets_are_related_cells(@layout.value, shape.index_of(cell))
   @layout.cells_with(shape.index_of(cell)).map(index => shape.cell_at(index))
 }
 

@@ -80,22 +80,39 @@ pub fn Layout.cells_with(self, index: Int) -> List<Int> {
   require 0 <= index < @places.size
   claim terminates
   claim every other in result { 0 <= other < @places.size }
+  claim every other, place in @places { result.has(other) == (place.set == @places[index].set) }
+  claim every at in 1..result.size { result[at - 1] < result[at] }
 
   var found = Set.of([index]), pending: List<Int> = [index]
   while pending.pop() is some(from) {
     decreases pending.size + max_cells - found.size
-    invariant every at in pending { 0 <= at < @places.size }
-    invariant every at in found { 0 <= at < @places.size }
+    invariant found.has(index) and every at in pending { found.has(at) }
+    invariant every at in found {
+      0 <= at < @places.size and @places[at].set == @places[index].set
+    }
+
+    invariant every at in found { pending.has(at) or has_images(found, @motions, at) }
 
     spec surplus = pending.size - found.size
-    for motion in @motions {
+    for done, motion in @motions {
       invariant pending.size - found.size == surplus
+      invariant found.has(index) and found.has(from) and every at in pending { found.has(at) }
+      invariant every at in found {
+        0 <= at < @places.size and @places[at].set == @places[index].set
+      }
+
+      invariant every at in found {
+        at == from or pending.has(at) or has_images(found, @motions, at)
+      }
+
+      invariant has_images(found, @motions[..done], from)
 
       image = motion.image(from)
       if found.add(image) { pending.push(image) }
     }
   }
 
+  proof closed_search_has_whole_set(self, found, index)
   found.keys().sorted()
 }
 
@@ -287,3 +304,7 @@ spec fn grew(before: [Place], after: [Place], set: u32) -> Bool {
 }
 
 spec fn unplaced_count(places: [Place]) -> Int { places.count(place => place.set == no_set) }
+
+spec fn has_images(found: Set<Int>, motions: [Motion], index: Int) -> Bool {
+  every motion in motions { found.has(motion.target(index)) }
+}

@@ -49,3 +49,10 @@ pub fn Shape.cell_at(self, index: Int) -> Cell {
 pub spec fn is_allowed_size(width: Int, height: Int) -> Bool {
   width >= 1 and height >= 1 and width * height <= 4_294_967_295
 }
+
+// Each cell comes after the one before it, so none is repeated.
+pub spec fn is_in_reading_order(cells: [Cell], shape: Shape) -> Bool {
+  every at in 1..cells.size {
+    cells[at - 1].y * shape.width + cells[at - 1].x < cells[at].y * shape.width + cells[at].x
+  }
+}

@@ -137,6 +137,37 @@ proof fn stays_in_set(layout: Layout, steps: [Motion], from: Int) {
   if steps.last() is some(last) { stays_in_set(layout, steps[..steps.size - 1], from) }
 }
 
+proof fn closed_search_has_whole_set(layout: Layout, found: Set<Int>, index: Int) {
+  require 0 <= index < layout.places.size, found.has(index)
+  require every at in found { has_images(found, layout.motions, at) }
+  claim every other, place in layout.places {
+    place.set != layout.places[index].set or found.has(other)
+  }
+
+  sets_are_related_cells(layout, index)
+  prove every other in 0..layout.places.size {
+    every orientation: Orientation {
+      if leads(layout.motions, index, other, orientation) { found.has(other) }
+    }
+  } by {
+    prove every route: Route {
+      if is_route(layout.motions, route.steps, index, other, orientation) { found.has(other) }
+    } by {
+      stays_found(layout, found, route.steps, index)
+    }
+  }
+}
+
+proof fn stays_found(layout: Layout, found: Set<Int>, steps: [Motion], from: Int) {
+  require 0 <= from < layout.places.size,
+    found.has(from),
+    every step in steps { layout.motions.has(step) }
+  require every at in found { has_images(found, layout.motions, at) }
+  claim 0 <= end_of(steps, from) < layout.places.size and found.has(end_of(steps, from))
+
+  if steps.last() is some(last) { stays_found(layout, found, steps[..steps.size - 1], from) }
+}
+
 proof fn inverse_reverses(start: Orientation, a: Orientation, b: Orientation) {
   claim start.then(a.then(b).inverse()) == start.then(b.inverse()).then(a.inverse())
 }
