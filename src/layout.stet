@@ -84,8 +84,10 @@ pub fn Layout.cells_with(self, index: Int) -> List<Int> {
   claim every at in 1..result.size { result[at - 1] < result[at] }
 
   var found = Set.of([index]), pending: List<Int> = [index]
-  while pending.pop() is some(from) {
-    decreases pending.size + max_cells - found.size
+
+  // No cell is visited twice, so there are enough passes to empty `pending`.
+  for visited in 0..@places.size {
+    invariant visited + pending.size == found.size
     invariant found.has(index) and every at in pending { found.has(at) }
     invariant every at in found {
       0 <= at < @places.size and @places[at].set == @places[index].set
@@ -93,9 +95,9 @@ pub fn Layout.cells_with(self, index: Int) -> List<Int> {
 
     invariant every at in found { pending.has(at) or has_images(found, @motions, at) }
 
-    spec surplus = pending.size - found.size
+    from = pending.pop() else break
     for done, motion in @motions {
-      invariant pending.size - found.size == surplus
+      invariant visited + 1 + pending.size == found.size
       invariant found.has(index) and found.has(from) and every at in pending { found.has(at) }
       invariant every at in found {
         0 <= at < @places.size and @places[at].set == @places[index].set
@@ -112,6 +114,7 @@ pub fn Layout.cells_with(self, index: Int) -> List<Int> {
     }
   }
 
+  prove pending.is_empty() by { pigeonhole_in_range(found.keys(), at => at, 0, @places.size) }
   proof closed_search_has_whole_set(self, found, index)
   found.keys().sorted()
 }
@@ -175,13 +178,16 @@ fn spread(
   proof leads_nowhere(motions, first)
   var fixed_by = OrientationSet.empty(), pending: List<Int> = [first]
   places[first] = Place { set, orientation: :unchanged }
-  while pending.pop() is some(index) {
-    decreases pending.size + unplaced_count(places)
+
+  // No cell is visited twice, so there are enough passes to empty `pending`.
+  for visited in 0..shape.cell_count() {
+    invariant visited + pending.size + unplaced_count(places) <= shape.cell_count()
     invariant every at in pending { 0 <= at < places.size and places[at].set == set }
     invariant every at, place in places {
       place.set != set or pending.has(at) or is_settled(places, motions, at, fixed_by)
     }
 
+    index = pending.pop() else break
     spec work_left = pending.size + unplaced_count(places)
     for done, motion in motions {
       invariant pending.size + unplaced_count(places) == work_left
