@@ -146,7 +146,11 @@ pub fn Grid.width(self) -> Int { @layout.shape.width }
 pub fn Grid.height(self) -> Int { @layout.shape.height }
 
 // How many values are stored, which is one for each set of matching cells.
-pub fn Grid.stored_count(self) -> Int { @values.size }
+pub fn Grid.stored_count(self) -> Int {
+  claim result == @representatives().size
+
+  @values.size
+}
 
 // Returns what a cell shows, or none if it's outside the grid.
 pub fn Grid.get(self, x: Int, y: Int) -> T? {
@@ -228,6 +232,20 @@ pub fn Grid.matching_cells(self, x: Int, y: Int) -> List<Cell> {
 // Returns the first cell of each set, in reading order. Writing to these fills the whole grid, so a
 // simulation needs to work out no others.
 pub fn Grid.representatives(self) -> List<Cell> {
+  claim every cell in result { @layout.shape.has(cell) }
+  claim shapes.is_in_reading_order(result, @layout.shape)
+
+  // Each cell is related to just one of them, which doesn't come after it.
+  claim every index, place in @layout.places {
+    place.set < result.size
+      and @layout.shape.index_of(result[place.set]) <= index
+      and every number, cell in result {
+        are_related(@layout.motions, index, @layout.shape.index_of(cell)) == (number == place.set)
+      }
+  } by {
+    layouts.sets_are_related_cells(@layout.value, index)
+  }
+
   @layout.sets.map(set => @layout.shape.cell_at(set.first))
 }
 

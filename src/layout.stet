@@ -28,6 +28,9 @@ pub type Layout {
       and @places[set.first].orientation is :unchanged
   }
 
+  claim every index, place in @places { @sets[place.set].first <= index }
+  claim every number in 1..@sets.size { @sets[number - 1].first < @sets[number].first }
+
   // Whatever the motions relate is shared.
   claim every index, place in @places {
     is_settled(@places, @motions, index, @sets[place.set].fixed_by)
@@ -51,6 +54,15 @@ pub fn Layout.new(shape: Shape, declared: [Motion]) -> Layout {
   var sets = List<CellSet>()
   for index in 0..places.size {
     invariant places.size == shape.cell_count() and sets.size <= index
+    invariant every set in sets { set.first < index }
+    invariant every number in 1..sets.size { sets[number - 1].first < sets[number].first }
+    invariant every at, place in places {
+      if place.set == no_set {
+        index <= at
+      } else {
+        place.set < sets.size and sets[place.set].first <= at
+      }
+    }
 
     invariant every at, place in places {
       place.set == no_set or is_settled(places, motions, at, sets[place.set].fixed_by)
