@@ -502,6 +502,7 @@ spec fn are_conflicts<T: Turnable>(
     layout.shape == shape
       and is_layout_for(layout, declared)
       and lists_torn_cells(listed, picture, layout)
+      and pictures.are_grouped_by_set(listed, layout)
   }
 }
 

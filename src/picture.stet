@@ -32,6 +32,7 @@ pub fn conflicts<T: Turnable>(picture: [T], layout: Layout) -> List<Conflict> {
   require picture.size == layout.places.size
   claim if is_lawful<T>() { result.is_empty() == keeps_all(picture, layout.motions) }
   claim if is_lawful<T>() { lists_torn_cells(result, picture, layout) }
+  claim are_grouped_by_set(result, layout)
 
   is_torn = torn_sets(picture, layout)
   var by_set = Map<u32, Conflict>()
@@ -57,7 +58,14 @@ pub fn conflicts<T: Turnable>(picture: [T], layout: Layout) -> List<Conflict> {
     }
   }
 
-  by_set.values()
+  listed = by_set.values()
+
+  // This keeps the search for the claims above short.
+  prove every index, place in layout.places {
+    is_torn[place.set] == any conflict in listed { conflict.cells.has(layout.shape.cell_at(index)) }
+  }
+
+  listed
 }
 
 fn torn_sets<T: Turnable>(picture: [T], layout: Layout) -> List<Bool> {
@@ -123,6 +131,27 @@ pub spec fn lists_torn_cells<T: Turnable>(
     is_whole(picture, layout, place.set)
       != any conflict in conflicts { conflict.cells.has(layout.shape.cell_at(index)) }
   }
+}
+
+// No conflict is empty or has a cell from outside the grid, and two of the listed cells are in the
+// same conflict just if they're in the same set.
+pub spec fn are_grouped_by_set(conflicts: [Conflict], layout: Layout) -> Bool {
+  opaque
+
+  (every conflict in conflicts {
+    not conflict.cells.is_empty() and every cell in conflict.cells { layout.shape.has(cell) }
+  })
+    and every i, one in conflicts {
+      every j, other in conflicts {
+        every a in one.cells {
+          every b in other.cells {
+            (i == j)
+              == (layout.places[layout.shape.index_of(a)].set
+                == layout.places[layout.shape.index_of(b)].set)
+          }
+        }
+      }
+    }
 }
 
 // There's a value for each set, and it's one that the set may hold.
