@@ -2,7 +2,7 @@
 
 part proofs/layout
 
-import ./orientation { Orientation, OrientationSet }
+import ./orientation { Orientation, OrientationSet, is_generated }
 import ./shape { Cell, Shape, max_cells }
 import ./symmetry { Motion, inverse_is_mutual, inverse_undoes }
 
@@ -134,6 +134,9 @@ pub fn Layout.cells_with(self, index: Int) -> List<Int> {
 // Whether every grid with this layout has the symmetry, whatever its values are.
 pub fn Layout.enforces(self, motion: Motion) -> Bool {
   require motion.shape == @shape
+  claim if result {
+    every index in 0..@places.size { is_enforced_at(self, motion, index) }
+  }
 
   for index, from in @places {
     to = @places[motion.image(index)]
@@ -271,6 +274,14 @@ pub spec fn agree(from: Place, turn: Orientation, to: Place, fixed_by: Orientati
   arriving = from.orientation.then(turn)
   to.set == from.set
     and (arriving == to.orientation or fixed_by.has(arriving.then(to.orientation.inverse())))
+}
+
+// As `is_settled`, but for a motion that may take several of the layout's to make.
+pub spec fn is_enforced_at(layout: Layout, motion: Motion, index: Int) -> Bool {
+  from = layout.places.get(index) else return false
+  to = layout.places.get(motion.target(index)) else return false
+  difference = from.orientation.then(motion.orientation).then(to.orientation.inverse())
+  to.set == from.set and is_generated(difference, layout.sets[to.set].fixed_by)
 }
 
 pub spec data Route { steps: List<Motion> }

@@ -77,13 +77,21 @@ pub fn OrientationSet.add(edit self, orientation: Orientation) {
 
 // Whether some sequence of the set's orientations, which may be empty, has the effect of this one.
 pub fn OrientationSet.generates(self, wanted: Orientation) -> Bool {
+  claim if result { is_generated(wanted, self) }
+
   if wanted is :unchanged or @has(wanted) { return true }
 
   // Among a square's orientations, four steps reach all that any number of steps can.
   var reached = OrientationSet { bits: bit_of(:unchanged) }
   for _ in 0..4 {
+    invariant every one: Orientation { not reached.has(one) or is_generated(one, self) }
+
     for from in Orientation.all {
+      invariant every one: Orientation { not reached.has(one) or is_generated(one, self) }
+
       for step in Orientation.all {
+        invariant every one: Orientation { not reached.has(one) or is_generated(one, self) }
+
         if reached.has(from) and @has(step) { reached.add(from.then(step)) }
       }
     }
@@ -106,4 +114,19 @@ pub spec fn step_after(orientation: Orientation, x: Int, y: Int) -> (Int, Int) {
     :diagonal_mirror => (y, x)
     :antidiagonal_mirror => (-y, -x)
   }
+}
+
+pub spec data Group { members: List<Orientation> }
+
+// The group has the set's orientations, and all that can be made by combining its members.
+pub spec fn encloses(group: Group, set: OrientationSet) -> Bool {
+  group.members.has(:unchanged)
+    and (every one: Orientation { not set.has(one) or group.members.has(one) })
+    and every first in group.members {
+      every second in group.members { group.members.has(first.then(second)) }
+    }
+}
+
+pub spec fn is_generated(wanted: Orientation, set: OrientationSet) -> Bool {
+  every group: Group { not encloses(group, set) or group.members.has(wanted) }
 }

@@ -52,3 +52,27 @@ proof fn stored_value_suits<T: Turnable>(layout: Layout, index: Int, value: T) {
     turnable.turns_compose(value, back, turn)
   }
 }
+
+proof fn enforced_motion_is_kept<T: Turnable>(grid: Grid<T>, motion: Motion) {
+  require is_lawful<T>()
+  require every index in 0..grid.layout.places.size {
+    layouts.is_enforced_at(grid.layout.value, motion, index)
+  }
+
+  claim keeps(grid.expanded(), motion)
+
+  prove every index in 0..grid.layout.places.size {
+    pictures.keeps_at(grid.expanded(), motion, index)
+  } by {
+    prove layouts.is_enforced_at(grid.layout.value, motion, index)
+    from = grid.layout.places[index]
+    to = grid.layout.places[motion.target(index)]
+    value = grid.values[to.set]
+    difference = from.orientation.then(motion.orientation).then(to.orientation.inverse())
+    turnable.equality_is_exact<T>()
+    turnable.is_fixed_by_generated(value, grid.layout.sets[to.set].fixed_by, difference)
+    turnable.turns_compose(value, from.orientation, motion.orientation)
+    turnable.turns_compose(value, difference, to.orientation)
+    prove difference.then(to.orientation) == from.orientation.then(motion.orientation)
+  }
+}
