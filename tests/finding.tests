@@ -45,3 +45,9 @@ test "a candidate may be off the middle, or not fit at all" {
   expect not grid.has_symmetry(:mirror(:vertical, :middle))
   expect not grid.has_symmetry(:quarter_turn(:middle))
 }
+
+test "the usual shifts are those that divide a side, across first and then down" {
+  expect Grid<Int>.new(9, 8, 0).usual_candidates()[3..]
+    == [:shift(1, 0), :shift(3, 0), :shift(0, 1), :shift(0, 2), :shift(0, 4)]
+  expect not Grid<Int>.new(1, 1, 0).usual_candidates().any(symmetry => symmetry is :shift(_, _))
+}

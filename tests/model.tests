@@ -95,3 +95,35 @@ test "a grid agrees with the model" (seed: u64) {
     expect_same(grid, model)
   }
 }
+
+// On a small grid, many of these are the same symmetry in other words, and many only nearly are.
+fn wordings() -> List<Symmetry> {
+  var all: List<Symmetry> = [:shift(0, 0), :shift(1, 0), :shift(-1, 0), :shift(2, 0), :shift(0, 1)]
+  all.extend([:shift(1, 1), :shift(1, -1), :shift(-5, -5)])
+  for point in [Point.middle, :cell(1, 1), :cell(-2, 0), :corner(0, 0), :left_edge(2, 0)] {
+    all.extend([:half_turn(point), :quarter_turn(point)])
+    all.extend(Axis.all.map(axis => Symmetry.mirror(axis, point)))
+  }
+
+  all
+}
+
+// The random steps only relax a symmetry in the words that declared it.
+test "relax and enforces agree with the model for each pair of wordings" {
+  (width, height) = each((1, 1), (2, 2), (3, 3), (4, 2))
+  var model = Model.blank(width, height)
+  declared = each(wordings().filter(symmetry => model.fits(symmetry)))
+  model.declared = [declared]
+  for symmetry in wordings() {
+    var grid = Grid<Int>.new(width, height, 0, [declared]), relaxed = copy model
+    expect grid.enforces(symmetry) == model.enforces(symmetry)
+    if model.fits(symmetry) { relaxed.relax(symmetry) }
+    if relaxed.declared.is_empty() {
+      grid.relax(symmetry)
+    } else {
+      expect grid.relax(symmetry) fails :not_declared(_)
+    }
+
+    expect grid.declared == relaxed.declared
+  }
+}

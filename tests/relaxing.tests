@@ -69,3 +69,28 @@ test "a field of vectors survives having a symmetry relaxed and added again" (x:
   grid.add(:quarter_turn(:middle))
   expect grid.rows() == rows
 }
+
+test "a point or a shift may be as far outside the grid as an Int goes" {
+  // On a side of 7, these come to 6 and 0.
+  (low, high) = (Int.min_value(), Int.max_value())
+  (far, near) = each<(Symmetry, Symmetry)>(
+    (:shift(low, high), :shift(6, 0)),
+    (:half_turn(:top_edge(low, low)), :half_turn(:top_edge(6, 6))),
+    (:quarter_turn(:cell(high, low)), :quarter_turn(:cell(0, 6))),
+    (:mirror(:antidiagonal, :corner(low, high)), :mirror(:antidiagonal, :corner(6, 0))),
+  )
+
+  var grid = Grid<Int>.generate(7, 7, [far], cell => 7 * cell.y + cell.x)
+  expect grid.rows() == Grid<Int>.generate(7, 7, [near], cell => 7 * cell.y + cell.x).rows()
+  grid.relax(near)
+  expect grid.declared == []
+}
+
+test "relaxing leaves no weaker symmetry behind, and doesn't affect a copy" {
+  var grid = Grid<Int>.new(2, 2, 0, [:quarter_turn(:middle)])
+  var earlier = copy grid
+  grid.relax(:quarter_turn(:middle))
+  grid.set(0, 0, 1)
+  earlier.set(0, 0, 2)
+  expect grid.rows() == [[1, 0], [0, 0]] and earlier.rows() == [[2, 2], [2, 2]]
+}
