@@ -97,7 +97,6 @@ pub fn Grid.from_rows(rows: [List<T>], declared: [Symmetry] = []) -> Grid<T> fai
     rows[cell.y][cell.x]
   })
 
-  prove shape_of(rows) == some(shape)
   prove identical(picture[..], joined(rows, shape))
   from_picture(picture, shape, declared)
 }
@@ -411,7 +410,6 @@ fn from_picture<T: Turnable>(picture: [T], shape: Shape, declared: [Symmetry]) -
     are_conflicts(listed, picture, shape, declared)
   }
 
-  proof if is_lawful<T>() { turnable.equality_is_exact<T>() }
   if picture.find_where(value => turnable.holds_nan(value)) is some(index) {
     fail :not_a_number(shape.cell_at(index))
   }

@@ -55,7 +55,6 @@ pub fn Layout.new(shape: Shape, declared: [Motion]) -> Layout {
   for index in 0..places.size {
     invariant places.size == shape.cell_count() and sets.size <= index
     invariant every set in sets { set.first < index }
-    invariant every number in 1..sets.size { sets[number - 1].first < sets[number].first }
     invariant every at, place in places {
       if place.set == no_set {
         index <= at

@@ -90,8 +90,6 @@ pub fn OrientationSet.generates(self, wanted: Orientation) -> Bool {
       invariant every one: Orientation { not reached.has(one) or is_generated(one, self) }
 
       for step in Orientation.all {
-        invariant every one: Orientation { not reached.has(one) or is_generated(one, self) }
-
         if reached.has(from) and @has(step) { reached.add(from.then(step)) }
       }
     }

@@ -46,8 +46,6 @@ pub proof fn turns_compose<T: Turnable>(value: T, first: Orientation, second: Or
   require is_lawful<T>()
   claim value.turned(:unchanged) == value
   claim value.turned(first).turned(second) == value.turned(first.then(second))
-
-  unfold is_lawful<T>()
 }
 
 // A NaN is the one value that isn't equal to itself.
@@ -68,7 +66,6 @@ pub proof fn is_fixed_by_generated<T: Turnable>(value: T, set: OrientationSet, t
   require is_lawful<T>(), is_fixed_by(value, set), is_generated(turn, set)
   claim value.turned(turn) == value
 
-  equality_is_exact<T>()
   turns_compose(value, :unchanged, :unchanged)
   group = Group { members: Orientation.all.filter(one => value.turned(one) == value) }
   prove every one: Orientation { group.members.has(one) == (value.turned(one) == value) }
@@ -77,8 +74,6 @@ pub proof fn is_fixed_by_generated<T: Turnable>(value: T, set: OrientationSet, t
   } by {
     turns_compose(value, first, second)
   }
-
-  prove encloses(group, set)
 }
 
 // North is toward the first row.

@@ -64,14 +64,14 @@ proof fn enforced_motion_is_kept<T: Turnable>(grid: Grid<T>, motion: Motion) {
   prove every index in 0..grid.layout.places.size {
     pictures.keeps_at(grid.expanded(), motion, index)
   } by {
-    prove layouts.is_enforced_at(grid.layout.value, motion, index)
     from = grid.layout.places[index]
     to = grid.layout.places[motion.target(index)]
     value = grid.values[to.set]
     difference = from.orientation.then(motion.orientation).then(to.orientation.inverse())
-    turnable.equality_is_exact<T>()
     turnable.is_fixed_by_generated(value, grid.layout.sets[to.set].fixed_by, difference)
     turnable.turns_compose(value, from.orientation, motion.orientation)
+
+    // So the image shows the same value, whether or not it's turned by the difference first.
     turnable.turns_compose(value, difference, to.orientation)
     prove difference.then(to.orientation) == from.orientation.then(motion.orientation)
   }

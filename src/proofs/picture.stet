@@ -101,6 +101,7 @@ proof fn whole_set_follows_first<T: Turnable>(picture: [T], layout: Layout, numb
       picture[set.first].turned(orientation) == picture[set.first]
     }
   } by {
+    // Each of those orientations comes from a route that ends where it began.
     value_is_carried(picture, layout, set.first, set.first, orientation)
   }
 
