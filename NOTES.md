@@ -13,9 +13,10 @@
 5. Relaxing a symmetry changes nothing that I can see.
 6. Importing a grid or adding a symmetry never overwrites a cell. It succeeds, or lists the cells that conflict.
 7. A call that's refused changes nothing.
+8. Arrows, vectors and motifs turn as geometry says, and a value with no direction never changes.
+9. No call hangs or panics, except that `Orientation.apply` can't negate the smallest Int.
 
 ## Other rules
-- A grid has from 1 to 4,294,967,295 cells, since they're numbered in 32 bits.
 - Symmetries wrap, but reads and writes don't: `get` returns none outside the grid, and `set` fails.
 - A point or a shift may be any distance outside the grid, and wraps into it.
 - Values agree when they're `==`, with no tolerance for floats. A value that holds a NaN is refused, since it agrees with nothing.

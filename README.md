@@ -58,10 +58,10 @@ Everything wraps around the grid's edges. So a mirror that's off the middle also
 | `matching_cells(x, y)`, `representatives()` | Lists the cells of one set, or one cell of each set. |
 | `width()`, `height()`, `stored_count()`, `declared` | Describe the grid. |
 
-A refused call fails with a `Problem`. Making a grid, `add` and `relax` take time in proportion to the cells times the symmetries, and expand the grid while they work. Four million cells with two symmetries take about 0.4 s. Besides its values, a grid keeps 8 bytes for each cell and 8 for each set, which its copies share.
+A refused call fails with a `Problem`. A grid has from 1 to 4,294,967,295 cells. Making a grid, `add` and `relax` take time in proportion to the cells times the symmetries, and expand the grid while they work. Four million cells with two symmetries take about 0.4 s. Besides its values, a grid keeps 8 bytes for each cell and 8 for each set, which its copies share.
 
 ## Values
-Integers, floats, Bool, Char and Text have no direction. `Arrow` (eight ways), `Vector` (two floats) and `Orientation` (how a motif is laid) turn. Any of them may be optional. For a type of your own, say how it turns:
+Integers of up to 64 bits, floats, Bool, Char and Text have no direction. `Arrow` (eight ways), `Vector` (two floats) and `Orientation` (how a motif is laid) turn. Any of them may be optional. For a type of your own, say how it turns:
 
 ```stet
 import art/symgrid { Arrow, Orientation, Turnable }
@@ -79,19 +79,41 @@ Tile is Turnable {
 
 test "tiles turn consistently" (tile: Tile) { expect symgrid.turns_consistently(tile) }
 ```
-Keep that test. The grid trusts that two turns in a row have the effect of their combination, and can't keep its symmetry if they don't.
+Keep that test. The grid trusts two rules, and can't keep its symmetry without them: `:unchanged` changes nothing, and two turns in a row have the effect of their combination.
 
 To turn a step or an offset, `orientation.apply(x, y)` returns where it points afterward. It requires that a coordinate which it negates isn't `Int.min_value()`, whose opposite doesn't fit in an Int, and panics if it is. So give such a field a range, as in `Int where it > Int.min_value()`.
 
 ## What's proved
-These hold for calls that return, and for any type of value that turns consistently and has no floats. The integers, Bool, Char, Text, `Arrow`, `Arrow?`, `Orientation` and `Orientation?` are proved to be such types.
-- The expanded grid has every declared symmetry, and a symmetry that's accepted takes each cell where geometry says.
-- Two cells share a stored value exactly when the declared symmetries lead from one to the other.
-- A write inside the grid is accepted exactly when the symmetries that leave its cell in place leave its value unchanged. It then reads back as it was written, and no unrelated cell changes.
-- An import that succeeds shows just what it was given.
-- A declared symmetry can always be relaxed, and that changes no visible value.
-- `add` succeeds exactly when `has_symmetry` is true, and changes no visible value. If a symmetry that fits is refused, the conflicts include a cell exactly when the symmetries are broken somewhere in its set.
+**For any type of value:**
+- Every call ends, and none panics, apart from `Orientation.apply` beyond the limit above. Some indexes are still checked at run time, but those checks are proved to pass. This leaves out running out of memory, and your own code: a `turned`, or the closure for `generate`.
+- The sizes and symmetries that fit are just those described above. A symmetry takes each cell where geometry says, and turns its value by the matching orientation.
+- Two cells share a stored value exactly when the declared symmetries lead from one to the other. `matching_cells` lists those cells and `representatives` the first of each set, both in reading order, and `stored_count` counts the sets.
 - A `set`, `add` or `relax` that's refused changes nothing.
+- A declared symmetry can always be relaxed, and `relax` fails only with `:not_declared`.
+- `conflicts` fails exactly when the symmetry doesn't fit, with `:does_not_fit` and the reason.
+- `turns_consistently` is true exactly when the value keeps both rules for turning.
+
+**For the built-in values:**
+- Integers, floats, Bool, Char and Text are never changed by a turn.
+- An `Arrow`, an `Orientation` and a step that's given to `apply` turn as geometry says. An optional turns what it holds.
+
+**For any type that turns consistently and has no floats.** The integers, Bool, Char, Text, `Arrow`, `Arrow?`, `Orientation` and `Orientation?` are proved to be such types.
+- The expanded grid has every declared symmetry, and every one that `enforces` reports, whatever is written to it.
+- A write inside the grid is accepted exactly when the symmetries that leave its cell in place leave its value unchanged. It then reads back as it was written, and no unrelated cell changes. A refusal is `:outside` or `:value_not_symmetric`, and names that cell.
+- A new grid of an allowed size is made exactly when each symmetry fits it and leaves the blank unchanged. It shows the blank everywhere.
+- An import succeeds exactly when its rows make a rectangle of an allowed size that has the declared symmetries. It shows just what it was given.
+- If `generate` succeeds, the first cell of each set shows the closure's value for it. That's proved for closures with no effects.
+- Relaxing changes no visible value.
+- `add` succeeds exactly when `has_symmetry` is true, and changes no visible value. It fails with `:does_not_fit` for a symmetry that doesn't fit, and otherwise only with conflicts.
+- The conflicts from `add`, `conflicts` or an import have one entry for each set in which the symmetries are broken, with just that set's cells.
 
 ## What's only tested
-Random writes, additions and relaxations are compared with a model that uses only points and plain geometry. That and the examples in the tests cover the rest: which symmetries fit a grid, which imports are accepted, how conflicts are grouped and ordered, which wordings `relax` takes as the same, `enforces`, `matching_cells`, `representatives`, `usual_candidates`, the values that `generate` stores, which way arrows point after a turn, and grids of floats. Some indexes and sums are checked at run time.
+Random writes, additions and relaxations are compared with a model that uses only points and plain geometry. That and the examples in the tests cover the rest:
+- The last group of rules above for floats and `Vector`, how a `Vector` turns, and that a NaN is refused.
+- The order of conflicts and of their cells, and that no cell is listed twice.
+- Which wordings `relax` takes as the same, and that `enforces` misses no symmetry.
+- Which values `generate` refuses, and that it asks once for each set.
+- Which problem a grid that isn't made fails with, apart from an import's conflicts, and each problem's message.
+- `usual_candidates`, and that each arrow's name matches its direction.
+
+Nothing checks your own `turned` unless you call `turns_consistently`, and that tries only the value that it's given.
