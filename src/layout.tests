@@ -1,3 +1,4 @@
+import random
 import ./symmetry { Symmetry }
 
 fn layout_of(width: Int, height: Int, symmetries: [Symmetry]) -> Layout {
@@ -39,4 +40,22 @@ test "only a set on a mirror line or a turning center limits its value" {
 test "a mirror and a shift together make mirror lines that weren't declared" {
   layout = layout_of(6, 1, [:mirror(:vertical, :middle), :shift(3, 0)])
   expect letters(layout) == "abaaba" and fixed_by(layout, 1) == [:vertical_mirror]
+}
+
+// Every call that walks a grid follows each of its layout's motions from each cell. A symmetry that
+// says something new at least doubles the ways to move the grid onto itself, and there are at most
+// eight of those for each cell.
+test "a layout has few motions, however many symmetries are declared" (seed: u64) {
+  var rng = random.new(seed)
+  width = 1 + rng.below(12)
+  shape = Shape { width, height: if rng.below(2) == 0 { width } else { 1 + rng.below(12) } }
+  fitting = Orientation.all.filter(one => width == shape.height or not one.swaps_axes)
+  declared = List.filled_by(rng.below(200), _ => {
+    orientation = fitting[rng.below(fitting.size)]
+    Motion { shape, orientation, right: rng.below(width), down: rng.below(shape.height) }
+  })
+
+  // A symmetry brings its inverse too.
+  followed = Layout.new(shape, declared).motions.size.ceil_div(2)
+  expect followed < 32 and 2.pow(followed) <= 8 * shape.cell_count()
 }
