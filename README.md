@@ -58,7 +58,7 @@ Everything wraps around the grid's edges. So a mirror that's off the middle also
 | `matching_cells(x, y)`, `representatives()` | Lists the cells of one set, or one cell of each set. |
 | `width()`, `height()`, `stored_count()`, `declared` | Describe the grid. |
 
-A refused call fails with a `Problem`. A grid has from 1 to 4,294,967,295 cells. Making a grid, `add` and `relax` take time in proportion to the cells times the symmetries, and expand the grid while they work. Four million cells with two symmetries take about 0.4 s. Besides its values, a grid keeps 8 bytes for each cell and 8 for each set, which its copies share.
+A refused call fails with a `Problem`. A grid has from 1 to 4,294,967,295 cells. Making a grid, `add` and `relax` take time in proportion to the cells times the symmetries, and expand the grid while they work. A symmetry that follows from those before it costs almost nothing. Four million cells with two symmetries take about 0.4 s. Besides its values, a grid keeps 8 bytes for each cell and 8 for each set, which its copies share.
 
 ## Values
 Integers of up to 64 bits, floats, Bool, Char and Text have no direction. `Arrow` (eight ways), `Vector` (two floats) and `Orientation` (how a motif is laid) turn. Any of them may be optional. For a type of your own, say how it turns:

@@ -8,7 +8,7 @@ must terminate
 
 part src/proofs/grid
 
-import ./src/layout as layouts { CellSet, Layout, are_related, leads }
+import ./src/layout as layouts { CellSet, Layout, are_related, imply, leads }
 import ./src/orientation as orientations
 import ./src/picture as pictures { keeps, keeps_all, lists_torn_cells, suit }
 import ./src/problem as problems
@@ -43,6 +43,7 @@ pub proof fn has_every_declared_symmetry<T: Turnable>(grid: Grid<T>) {
   claim has_all(grid.expanded(), grid.layout.shape, grid.declared)
 
   pictures.shown_picture_is_symmetric(grid.values, grid.layout.value, grid.expanded())
+  declared_or_all_motions(grid.expanded(), grid.layout.value, grid.declared)
 }
 
 // Makes a grid that shows `blank` in every cell. If the symmetries would turn that value, it fails
@@ -274,7 +275,11 @@ pub fn Grid.add(edit self, symmetry: Symmetry) fails Problem {
 
   proof if is_lawful<T>() { has_every_declared_symmetry(self) }
   if @declared.has(symmetry) { return }
-  self = from_picture(@picture(), @layout.shape, copy @declared + [symmetry])
+  if @enforces(symmetry) {
+    @declared.push(symmetry)
+  } else {
+    self = from_picture(@picture(), @layout.shape, copy @declared + [symmetry])
+  }
 }
 
 // Returns the conflicts that `add` would fail with, in the order of their first cells.
@@ -509,10 +514,10 @@ spec fn are_conflicts<T: Turnable>(
   }
 }
 
-// The layout's motions are just those of the symmetries, and their inverses.
+// The layout's motions imply every symmetry, and each is that of a symmetry or its inverse.
 spec fn is_layout_for(layout: Layout, declared: [Symmetry]) -> Bool {
   (every symmetry in declared {
-    Motion.of(symmetry, layout.shape) returns motion and layout.motions.has(motion)
+    Motion.of(symmetry, layout.shape) returns motion and imply(layout.motions, motion)
   })
     and every motion in layout.motions {
       any symmetry in declared {

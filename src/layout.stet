@@ -2,9 +2,12 @@
 
 part proofs/layout
 
-import ./orientation { Orientation, OrientationSet, is_generated }
+import ./orientation { Group, Orientation, OrientationSet, encloses, is_generated }
 import ./shape { Cell, Shape, max_cells }
-import ./symmetry { Motion, inverse_is_mutual, inverse_undoes }
+import ./symmetry {
+  Motion, gap, gap_decides_cell, gap_turns_compose, inverse_is_mutual, inverse_undoes,
+  motion_turns_gap, turned_gap,
+}
 
 // A cell shows its set's value, turned by its orientation.
 pub data Place { set: u32, orientation: Orientation }
@@ -16,7 +19,7 @@ pub data CellSet { first: u32, fixed_by: OrientationSet }
 
 pub type Layout {
   pub readonly shape: Shape,
-  pub readonly motions: List<Motion>,  // The declared ones and their inverses.
+  pub readonly motions: List<Motion>,  // Just enough of the declared ones, and their inverses.
   pub readonly places: List<Place>,    // One for each cell.
   pub readonly sets: List<CellSet>,    // In the order of their first cells.
 }
@@ -47,10 +50,10 @@ const no_set: u32 = max_cells
 
 pub fn Layout.new(shape: Shape, declared: [Motion]) -> Layout {
   require declared.all(motion => motion.shape == shape)
-  claim result.shape == shape and are_made_of(result.motions, declared)
+  claim result.shape == shape and stand_for(result.motions, declared)
 
-  motions = with_inverses(declared)
-  var places = List.filled(shape.cell_count(), Place { set: no_set, orientation: :unchanged })
+  motions = needed_motions(shape, declared)
+  var places = unplaced(shape)
   var sets = List<CellSet>()
   for index in 0..places.size {
     invariant places.size == shape.cell_count() and sets.size <= index
@@ -133,31 +136,64 @@ pub fn Layout.cells_with(self, index: Int) -> List<Int> {
 // Whether every grid with this layout has the symmetry, whatever its values are.
 pub fn Layout.enforces(self, motion: Motion) -> Bool {
   require motion.shape == @shape
-  claim if result {
-    every index in 0..@places.size { is_enforced_at(self, motion, index) }
-  }
+  claim if result { imply(@motions, motion) }
 
-  for index, from in @places {
-    to = @places[motion.image(index)]
-    difference = from.orientation.then(motion.orientation).then(to.orientation.inverse())
-    if to.set != from.set or not @sets[to.set].fixed_by.generates(difference) { return false }
-  }
-
-  true
+  is_implied(motion, @motions, @places, @sets[@places[0].set].fixed_by)
 }
 
-fn with_inverses(declared: [Motion]) -> List<Motion> {
-  claim are_made_of(result, declared)
-  claim every motion in result { result.has(motion.inverse()) }
+// Returns each declared motion that doesn't follow from those before it, and its inverse. A pattern
+// can have thousands of symmetries, but each one that's kept at least doubles those that follow, so
+// there are never more than 35 of them.
+fn needed_motions(shape: Shape, declared: [Motion]) -> List<Motion> {
+  proved require every motion in declared { motion.shape == shape }
+  claim are_reversible(result, shape) and stand_for(result, declared)
 
-  var motions = List<Motion>()
-  for motion in declared {
+  var motions = List<Motion>(), places = unplaced(shape)
+  var fixed_by = spread(edit places, shape, motions, 0, 0)
+  for done, motion in declared {
+    invariant are_reversible(motions, shape) and stand_for(motions, declared[..done])
+    invariant places.size == shape.cell_count() and has_first_set(places, motions, fixed_by)
+
+    if is_implied(motion, motions, places, fixed_by) { continue }
+
+    spec fewer = motions
     proof inverse_is_mutual(motion)
-    motions.push_unique(motion)
+    motions.push(motion)
     motions.push_unique(motion.inverse())
+    proof own_motion_is_implied(motions, motion)
+    prove every earlier in declared[..done] { imply(motions, earlier) } by {
+      more_motions_imply(fewer, motions, earlier)
+    }
+
+    places = unplaced(shape)
+    fixed_by = spread(edit places, shape, motions, 0, 0)
   }
 
   motions
+}
+
+// Whether some sequence of the motions does just what this one does. Two motions that take one cell
+// to the same place, turned the same way, are the same, so only the top left cell's set is needed.
+fn is_implied(
+  motion: Motion,
+  motions: [Motion],
+  places: [Place],
+  fixed_by: OrientationSet,
+) -> Bool {
+  proved require places.size == motion.shape.cell_count() and are_reversible(motions, motion.shape)
+  proved require has_first_set(places, motions, fixed_by)
+  claim if result { imply(motions, motion) }
+
+  to = places[motion.image(0)]
+  difference = motion.orientation.then(to.orientation.inverse())
+  if to.set != places[0].set or not fixed_by.generates(difference) { return false }
+
+  proof first_cell_decides(motions, motion, to.orientation, fixed_by)
+  true
+}
+
+fn unplaced(shape: Shape) -> List<Place> {
+  List.filled(shape.cell_count(), Place { set: no_set, orientation: :unchanged })
 }
 
 // Puts the cell at `first` in a new set, with each cell that the motions lead to from there.
@@ -244,10 +280,17 @@ fn spread(
 
 // The claims above are written in these terms.
 
-// The motions are just the declared ones and their inverses.
-pub spec fn are_made_of(motions: [Motion], declared: [Motion]) -> Bool {
-  (every motion in declared { motions.has(motion) }) and every motion in motions {
+// The motions imply every declared one, and each of them is a declared one or its inverse.
+pub spec fn stand_for(motions: [Motion], declared: [Motion]) -> Bool {
+  (every motion in declared { imply(motions, motion) }) and every motion in motions {
     any other in declared { motion == other or motion == other.inverse() }
+  }
+}
+
+// From every cell, the motions lead to where this one takes it, and turn it the same way.
+pub spec fn imply(motions: [Motion], motion: Motion) -> Bool {
+  every index in 0..motion.shape.cell_count() {
+    leads(motions, index, motion.target(index), motion.orientation)
   }
 }
 
@@ -273,14 +316,6 @@ pub spec fn agree(from: Place, turn: Orientation, to: Place, fixed_by: Orientati
   arriving = from.orientation.then(turn)
   to.set == from.set
     and (arriving == to.orientation or fixed_by.has(arriving.then(to.orientation.inverse())))
-}
-
-// As `is_settled`, but for a motion that may take several of the layout's to make.
-pub spec fn is_enforced_at(layout: Layout, motion: Motion, index: Int) -> Bool {
-  from = layout.places.get(index) else return false
-  to = layout.places.get(motion.target(index)) else return false
-  difference = from.orientation.then(motion.orientation).then(to.orientation.inverse())
-  to.set == from.set and is_generated(difference, layout.sets[to.set].fixed_by)
 }
 
 pub spec data Route { steps: List<Motion> }
@@ -321,6 +356,13 @@ pub spec fn are_related(motions: [Motion], from: Int, to: Int) -> Bool {
 pub spec fn leads_back(motions: [Motion], index: Int, orientations: OrientationSet) -> Bool {
   every orientation: Orientation {
     not orientations.has(orientation) or leads(motions, index, index, orientation)
+  }
+}
+
+// The motions lead from the top left cell to each one in its set, and back to it by `fixed_by`.
+spec fn has_first_set(places: [Place], motions: [Motion], fixed_by: OrientationSet) -> Bool {
+  leads_back(motions, 0, fixed_by) and every index, place in places {
+    place.set != places[0].set or leads(motions, 0, index, place.orientation)
   }
 }
 

@@ -3,7 +3,7 @@
 
 part proofs/picture
 
-import ./layout { Layout, Place, Route, agree, end_of, is_route, leads, turn_of }
+import ./layout { Layout, Place, Route, agree, end_of, imply, is_route, leads, turn_of }
 import ./orientation { Orientation, OrientationSet }
 import ./symmetry { Motion, inverse_is_mutual, inverse_undoes }
 import ./problem { Conflict }

@@ -34,4 +34,10 @@ fn main() {
   check("conflicts", conflicts.size == 1 and conflicts[0].cells.size == side * side)
   plain = Grid<u8>.new(side, side, 0, [:shift(1, 0), :shift(0, 1)])
   check("one set", plain.matching_cells(0, 0).size == side * side)
+
+  // README's way to import a pattern, on a size with many divisors.
+  pattern = List.filled_by(1080, y => List.filled_by(3840, x => y % 4 * 4 + x % 4))
+  var tiles = Grid<Int>.from_rows(pattern)
+  for symmetry in tiles.symmetries_among(tiles.usual_candidates()) { tiles.add(symmetry) }
+  check("import", tiles.declared.size == 42 and tiles.stored_count() == 16)
 }

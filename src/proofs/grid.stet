@@ -13,6 +13,14 @@ proof fn declared_or_all_motions<T: Turnable>(picture: [T], layout: Layout, decl
   } by {
     if Motion.of(symmetry, layout.shape) returns found { pictures.keeps_inverse(picture, found) }
   }
+
+  prove every symmetry in declared {
+    if keeps_all(picture, layout.motions) { has(picture, layout.shape, symmetry) }
+  } by {
+    if Motion.of(symmetry, layout.shape) returns found {
+      pictures.implied_motion_is_kept(picture, layout, found)
+    }
+  }
 }
 
 // `set` tests a value as it would be stored. That comes to the same as testing it at its cell.
@@ -55,24 +63,9 @@ proof fn stored_value_suits<T: Turnable>(layout: Layout, index: Int, value: T) {
 
 proof fn enforced_motion_is_kept<T: Turnable>(grid: Grid<T>, motion: Motion) {
   require is_lawful<T>()
-  require every index in 0..grid.layout.places.size {
-    layouts.is_enforced_at(grid.layout.value, motion, index)
-  }
-
+  require motion.shape == grid.layout.shape, imply(grid.layout.motions, motion)
   claim keeps(grid.expanded(), motion)
 
-  prove every index in 0..grid.layout.places.size {
-    pictures.keeps_at(grid.expanded(), motion, index)
-  } by {
-    from = grid.layout.places[index]
-    to = grid.layout.places[motion.target(index)]
-    value = grid.values[to.set]
-    difference = from.orientation.then(motion.orientation).then(to.orientation.inverse())
-    turnable.is_fixed_by_generated(value, grid.layout.sets[to.set].fixed_by, difference)
-    turnable.turns_compose(value, from.orientation, motion.orientation)
-
-    // So the image shows the same value, whether or not it's turned by the difference first.
-    turnable.turns_compose(value, difference, to.orientation)
-    prove difference.then(to.orientation) == from.orientation.then(motion.orientation)
-  }
+  pictures.shown_picture_is_symmetric(grid.values, grid.layout.value, grid.expanded())
+  pictures.implied_motion_is_kept(grid.expanded(), grid.layout.value, motion)
 }

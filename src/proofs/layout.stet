@@ -171,3 +171,165 @@ proof fn stays_found(layout: Layout, found: Set<Int>, steps: [Motion], from: Int
 proof fn inverse_reverses(start: Orientation, a: Orientation, b: Orientation) {
   claim start.then(a.then(b).inverse()) == start.then(b.inverse()).then(a.inverse())
 }
+
+// Nothing is lost by leaving out the implied motions: the rest lead wherever the declared ones do.
+pub proof fn declared_routes_are_kept(
+  layout: Layout,
+  declared: [Motion],
+  steps: [Motion],
+  from: Int,
+) {
+  require 0 <= from < layout.places.size, every step in steps { declared.has(step) }
+  require every motion in declared {
+    motion.shape == layout.shape and imply(layout.motions, motion)
+  }
+
+  claim 0 <= end_of(steps, from) < layout.places.size
+    and leads(layout.motions, from, end_of(steps, from), turn_of(steps))
+
+  leads_nowhere(layout.motions, from)
+  if steps.last() is some(last) {
+    earlier = steps[..steps.size - 1]
+    declared_routes_are_kept(layout, declared, earlier, from)
+    (middle, to) = (end_of(earlier, from), end_of(steps, from))
+    routes_join(layout.motions, layout.shape, from, middle, to, turn_of(earlier), last.orientation)
+  }
+}
+
+proof fn own_motion_is_implied(motions: [Motion], motion: Motion) {
+  require motions.has(motion)
+  claim imply(motions, motion)
+
+  prove every index in 0..motion.shape.cell_count() {
+    leads(motions, index, motion.target(index), motion.orientation)
+  } by {
+    leads_nowhere(motions, index)
+    leads_on(motions, index, index, :unchanged, motion)
+  }
+}
+
+proof fn more_motions_imply(fewer: [Motion], more: [Motion], motion: Motion) {
+  require imply(fewer, motion), every one in fewer { more.has(one) }
+  claim imply(more, motion)
+
+  prove every index in 0..motion.shape.cell_count() {
+    leads(more, index, motion.target(index), motion.orientation)
+  } by {
+    more_motions_lead(fewer, more, index, motion.target(index), motion.orientation)
+  }
+}
+
+proof fn more_motions_lead(fewer: [Motion], more: [Motion], from: Int, to: Int, turn: Orientation) {
+  require leads(fewer, from, to, turn), every one in fewer { more.has(one) }
+  claim leads(more, from, to, turn)
+
+  prove every route: Route {
+    if is_route(fewer, route.steps, from, to, turn) { leads(more, from, to, turn) }
+  } by {
+    leads_by(more, route, from, to, turn)
+  }
+}
+
+proof fn first_cell_decides(
+  motions: [Motion],
+  motion: Motion,
+  arriving: Orientation,
+  fixed_by: OrientationSet,
+) {
+  spec difference = motion.orientation.then(arriving.inverse())
+
+  require are_reversible(motions, motion.shape), leads(motions, 0, motion.target(0), arriving)
+  require leads_back(motions, 0, fixed_by), is_generated(difference, fixed_by)
+
+  claim imply(motions, motion)
+
+  // Go round the first cell by the difference, and then out to its image.
+  generated_turn_leads_back(motions, motion.shape, fixed_by, difference)
+  routes_join(motions, motion.shape, 0, 0, motion.target(0), difference, arriving)
+  prove difference.then(arriving) == motion.orientation
+  prove every index in 0..motion.shape.cell_count() {
+    leads(motions, index, motion.target(index), motion.orientation)
+  } by {
+    leads_alike(motions, motion, index)
+  }
+}
+
+proof fn leads_alike(motions: [Motion], motion: Motion, index: Int) {
+  require are_reversible(motions, motion.shape), 0 <= index < motion.shape.cell_count()
+  require leads(motions, 0, motion.target(0), motion.orientation)
+  claim leads(motions, index, motion.target(index), motion.orientation)
+
+  prove every route: Route {
+    if is_route(motions, route.steps, 0, motion.target(0), motion.orientation) {
+      leads(motions, index, motion.target(index), motion.orientation)
+    }
+  } by {
+    route_turns_gap(route.steps, motion.shape, 0, index)
+    motion_turns_gap(motion, 0, index)
+    gap_decides_cell(
+      motion.shape,
+      motion.target(0),
+      motion.target(index),
+      end_of(route.steps, index),
+    )
+    leads_by(motions, route, index, motion.target(index), motion.orientation)
+  }
+}
+
+proof fn route_turns_gap(steps: [Motion], shape: Shape, a: Int, b: Int) {
+  require 0 <= a < shape.cell_count(), 0 <= b < shape.cell_count()
+  require every step in steps { step.shape == shape }
+  claim 0 <= end_of(steps, a) < shape.cell_count() and 0 <= end_of(steps, b) < shape.cell_count()
+  claim shape.width == shape.height or not turn_of(steps).swaps_axes
+  claim gap(shape, end_of(steps, a), end_of(steps, b))
+    == turned_gap(shape, gap(shape, a, b), turn_of(steps))
+
+  if steps.last() is some(last) {
+    earlier = steps[..steps.size - 1]
+    route_turns_gap(earlier, shape, a, b)
+    motion_turns_gap(last, end_of(earlier, a), end_of(earlier, b))
+    gap_turns_compose(shape, gap(shape, a, b), turn_of(earlier), last.orientation)
+  }
+}
+
+// The turns that lead from the first cell back to itself make a group.
+proof fn generated_turn_leads_back(
+  motions: [Motion],
+  shape: Shape,
+  fixed_by: OrientationSet,
+  turn: Orientation,
+) {
+  require are_reversible(motions, shape), leads_back(motions, 0, fixed_by)
+  require is_generated(turn, fixed_by)
+  claim leads(motions, 0, 0, turn)
+
+  leads_nowhere(motions, 0)
+  group = Group { members: Orientation.all.filter(one => leads(motions, 0, 0, one)) }
+  prove every one: Orientation { group.members.has(one) == leads(motions, 0, 0, one) }
+  prove every first in group.members {
+    every second in group.members { group.members.has(first.then(second)) }
+  } by {
+    routes_join(motions, shape, 0, 0, 0, first, second)
+  }
+
+  prove encloses(group, fixed_by)
+}
+
+proof fn routes_join(
+  motions: [Motion],
+  shape: Shape,
+  from: Int,
+  middle: Int,
+  to: Int,
+  first: Orientation,
+  second: Orientation,
+) {
+  require are_reversible(motions, shape)
+  require 0 <= middle < shape.cell_count(), 0 <= to < shape.cell_count()
+  require leads(motions, from, middle, first), leads(motions, middle, to, second)
+  claim leads(motions, from, to, first.then(second))
+
+  leads_nowhere(motions, to)
+  routes_meet(motions, shape, to, middle, to, :unchanged, second)
+  routes_meet(motions, shape, from, to, middle, first, second.inverse())
+}

@@ -41,6 +41,17 @@ pub proof fn keeps_inverse<T: Turnable>(picture: [T], motion: Motion) {
   }
 }
 
+pub proof fn implied_motion_is_kept<T: Turnable>(picture: [T], layout: Layout, motion: Motion) {
+  require is_lawful<T>()
+  require picture.size == layout.places.size, keeps_all(picture, layout.motions)
+  require motion.shape == layout.shape, imply(layout.motions, motion)
+  claim keeps(picture, motion)
+
+  prove every index in 0..picture.size { keeps_at(picture, motion, index) } by {
+    value_is_carried(picture, layout, index, motion.target(index), motion.orientation)
+  }
+}
+
 proof fn followed_set_is_whole<T: Turnable>(picture: [T], layout: Layout, number: Int) {
   require is_lawful<T>()
   require follows_first(picture, layout, number)

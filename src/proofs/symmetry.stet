@@ -105,3 +105,50 @@ pub proof fn inverse_undoes(motion: Motion, index: Int) {
 
   inverse_moves_back(motion, motion.shape.cell_at(index))
 }
+
+// How far it is from one cell to another, going right and down and wrapping round.
+pub spec fn gap(shape: Shape, from: Int, to: Int) -> (Int, Int) {
+  if not (0 <= from < shape.cell_count() and 0 <= to < shape.cell_count()) { return (0, 0) }
+
+  (a, b) = (shape.cell_at(from), shape.cell_at(to))
+  (forward(b.x - a.x, shape.width), forward(b.y - a.y, shape.height))
+}
+
+pub spec fn turned_gap(shape: Shape, before: (Int, Int), turn: Orientation) -> (Int, Int) {
+  (x, y) = if turn.swaps_axes { (before.1, before.0) } else { before }
+  (forward(signed(x, turn.flips_x), shape.width), forward(signed(y, turn.flips_y), shape.height))
+}
+
+spec fn forward(distance: Int, length: Int) -> Int {
+  if distance < 0 { distance + length } else { distance }
+}
+
+pub proof fn motion_turns_gap(motion: Motion, from: Int, to: Int) {
+  spec shape = motion.shape
+
+  require 0 <= from < shape.cell_count(), 0 <= to < shape.cell_count()
+
+  claim gap(shape, motion.target(from), motion.target(to))
+    == turned_gap(shape, gap(shape, from, to), motion.orientation)
+
+  prove shape.cell_at(motion.target(from)) == motion.moved(shape.cell_at(from))
+  prove shape.cell_at(motion.target(to)) == motion.moved(shape.cell_at(to))
+}
+
+pub proof fn gap_turns_compose(
+  shape: Shape,
+  before: (Int, Int),
+  first: Orientation,
+  second: Orientation,
+) {
+  require 0 <= before.0 < shape.width, 0 <= before.1 < shape.height
+  require shape.width == shape.height or not (first.swaps_axes or second.swaps_axes)
+  claim turned_gap(shape, turned_gap(shape, before, first), second)
+    == turned_gap(shape, before, first.then(second))
+}
+
+pub proof fn gap_decides_cell(shape: Shape, from: Int, a: Int, b: Int) {
+  require 0 <= from < shape.cell_count(), 0 <= a < shape.cell_count(), 0 <= b < shape.cell_count()
+  require gap(shape, from, a) == gap(shape, from, b)
+  claim a == b
+}
