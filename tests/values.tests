@@ -1,4 +1,4 @@
-import symgrid { Arrow, Grid, Orientation, Turnable, Vector }
+import symgrid { Arrow, Grid, Orientation, Symmetry, Turnable, Vector }
 
 // Writes one cell of a grid that has all eight symmetries of a square. Returns what its images
 // show, in the order of `Orientation.all`.
@@ -79,6 +79,26 @@ test "a vector is turned with its cell, and keeps its length" {
 test "floats have to agree exactly" {
   expect Grid<F64>.from_rows([[1.0, 1.0 + F64.epsilon()]], [:shift(1, 0)]) fails :conflicts(_)
   expect Grid<F64>.from_rows([[0.0, -0.0]], [:shift(1, 0)]).stored_count() == 1
+}
+
+// The direction of each vector, which is 180 for west unless its y is a negative zero.
+fn headings(grid: Grid<Vector>) -> List<F64> {
+  grid.rows().flat_map(row => row.map(vector => vector.y.atan2(vector.x).to_degrees()))
+}
+
+test "a vector keeps its heading when it's imported, and when a symmetry is added or relaxed" {
+  west = Vector { x: -1.0, y: 0.0 }
+  mirror = Symmetry.mirror(:horizontal, :middle)
+  expect headings(Grid<Vector>.from_rows([[west], [west]], [mirror])) == [180.0, 180.0]
+
+  var added = Grid<Vector>.from_rows([[west], [west]])
+  added.add(mirror)
+  expect headings(added) == [180.0, 180.0]
+
+  var relaxed = Grid<Vector>.new(1, 2, west, [mirror, :shift(0, 1)])
+  before = headings(relaxed)
+  relaxed.relax(mirror)
+  expect headings(relaxed) == before
 }
 
 // Every turn resets it, so two turns do agree with their combination.
