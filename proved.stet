@@ -3,7 +3,7 @@
 // at all, could be lawful too, so it also says how each one turns.
 
 import ./src/orientation { Orientation, step_after }
-import ./src/turnable { Arrow, Turnable, is_lawful }
+import ./src/turnable { Arrow, Turnable, Vector, is_lawful }
 
 pub proof fn directed_types_are_lawful() {
   claim is_lawful<Arrow>() and is_lawful<Arrow?>()
@@ -26,6 +26,12 @@ pub proof fn motifs_turn_with_their_cells(motif: Orientation, turn: Orientation,
   claim step_after(motif.turned(turn), x, y) == step_after(turn, laid.0, laid.1)
 }
 
+// A grid takes values that are `==` as the same, but a heading tells 0.0 from -0.0. Since no turn
+// makes a negative zero, a grid of vectors shows none unless it was given one.
+pub proof fn turns_make_no_negative_zero(vector: Vector, turn: Orientation) {
+  claim has_negative_zero(vector.turned(turn)) == has_negative_zero(vector)
+}
+
 pub proof fn optionals_turn_what_they_hold<T: Turnable>(value: T?, turn: Orientation) {
   claim if value is some(held) {
     identical(value.turned(turn), some(held.turned(turn)))
@@ -45,4 +51,8 @@ spec fn never_turns<T: Turnable>() -> Bool {
   every value: T {
     every turn: Orientation { identical(value.turned(turn), value) }
   }
+}
+
+spec fn has_negative_zero(vector: Vector) -> Bool {
+  identical(vector.x, -0.0) or identical(vector.y, -0.0)
 }
