@@ -19,7 +19,7 @@
 ## Other rules
 - Symmetries wrap, but reads and writes don't: `get` returns none outside the grid, and `set` fails.
 - A point or a shift may be any distance outside the grid, and wraps into it.
-- Values agree when they're `==`, with no tolerance for floats. A value that holds a NaN is refused, since it agrees with nothing.
+- Values agree when they're `==`, with no tolerance for floats. So 0.0 and -0.0 agree, and a set that's given both keeps one of them. A value that holds a NaN is refused, since it agrees with nothing.
 - A new grid whose blank the symmetries would turn, such as an east arrow with a vertical mirror, fails with the conflicts. So does an import that lacks a declared symmetry.
 - Adding a symmetry that's already declared in the same words does nothing.
 - Relaxing drops every declared symmetry that moves the cells the same way or the opposite way, and fails if there's none. It leaves no weaker symmetry behind, such as a quarter turn's half turn, and the others may still enforce the one that was dropped.

@@ -96,6 +96,7 @@ To turn a step or an offset, `orientation.apply(x, y)` returns where it points a
 **For the built-in values:**
 - Integers, floats, Bool, Char and Text are never changed by a turn.
 - An `Arrow`, an `Orientation` and a step that's given to `apply` turn as geometry says. An optional turns what it holds.
+- Turning a `Vector` never makes a -0.0, which would change its heading.
 
 **For any type that turns consistently and has no floats.** The integers, Bool, Char, Text, `Arrow`, `Arrow?`, `Orientation` and `Orientation?` are proved to be such types.
 - The expanded grid has every declared symmetry, and every one that `enforces` reports, whatever is written to it.

@@ -111,10 +111,15 @@ pub Vector is Turnable {
   fn turned(self, orientation: Orientation) -> Vector {
     (x, y) = if orientation.swaps_axes { (@y, @x) } else { (@x, @y) }
     Vector {
-      x: if orientation.flips_x { -x } else { x },
-      y: if orientation.flips_y { -y } else { y },
+      x: if orientation.flips_x { opposite(x) } else { x },
+      y: if orientation.flips_y { opposite(y) } else { y },
     }
   }
+}
+
+// A zero keeps its sign, which would otherwise show in a heading or a saved file.
+fn opposite(coordinate: F64) -> F64 {
+  if coordinate == 0.0 { coordinate } else { -coordinate }
 }
 
 // As a value, an orientation says how a motif with no symmetry of its own is laid in its cell.

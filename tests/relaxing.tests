@@ -49,7 +49,7 @@ test "a quarter turn enforces a half turn, even at its center" {
   expect grid.enforces(:half_turn(:middle)) and not grid.enforces(left_right)
 }
 
-// The proofs leave floats out, and turning a vector can change the sign of a zero.
+// The proofs about grids leave floats out.
 test "a field of vectors survives having a symmetry relaxed and added again" (x: F64, y: F64) {
   value = Vector { x, y }
   var grid = Grid<Vector>.new(3, 3, Vector { x: 0.0, y: 0.0 }, [left_right, :quarter_turn(:middle)])
