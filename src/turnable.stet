@@ -1,7 +1,7 @@
 // How values look after a turn or a flip.
 
 import type_parts { Optional }
-import ./orientation { Group, Orientation, OrientationSet, encloses, is_generated }
+import ./orientation { Orientation, OrientationSet }
 
 // What a grid can hold. Turning by `a` and then by `b` has to be the same as turning by
 // `a.then(b)`, and `:unchanged` has to change nothing. `turns_consistently` tests that.
@@ -59,21 +59,6 @@ pub fn is_fixed_by<T: Turnable>(value: T, orientations: OrientationSet) -> Bool 
   Orientation.all.all(orientation => {
     not orientations.has(orientation) or value.turned(orientation) == value
   })
-}
-
-// The orientations that leave a value unchanged make a group.
-pub proof fn is_fixed_by_generated<T: Turnable>(value: T, set: OrientationSet, turn: Orientation) {
-  require is_lawful<T>(), is_fixed_by(value, set), is_generated(turn, set)
-  claim value.turned(turn) == value
-
-  turns_compose(value, :unchanged, :unchanged)
-  group = Group { members: Orientation.all.filter(one => value.turned(one) == value) }
-  prove every one: Orientation { group.members.has(one) == (value.turned(one) == value) }
-  prove every first in group.members {
-    every second in group.members { group.members.has(first.then(second)) }
-  } by {
-    turns_compose(value, first, second)
-  }
 }
 
 // North is toward the first row.
