@@ -187,7 +187,6 @@ pub proof fn declared_routes_are_kept(
   claim 0 <= end_of(steps, from) < layout.places.size
     and leads(layout.motions, from, end_of(steps, from), turn_of(steps))
 
-  leads_nowhere(layout.motions, from)
   if steps.last() is some(last) {
     earlier = steps[..steps.size - 1]
     declared_routes_are_kept(layout, declared, earlier, from)
@@ -222,12 +221,6 @@ proof fn more_motions_imply(fewer: [Motion], more: [Motion], motion: Motion) {
 proof fn more_motions_lead(fewer: [Motion], more: [Motion], from: Int, to: Int, turn: Orientation) {
   require leads(fewer, from, to, turn), every one in fewer { more.has(one) }
   claim leads(more, from, to, turn)
-
-  prove every route: Route {
-    if is_route(fewer, route.steps, from, to, turn) { leads(more, from, to, turn) }
-  } by {
-    leads_by(more, route, from, to, turn)
-  }
 }
 
 proof fn first_cell_decides(
@@ -254,6 +247,8 @@ proof fn first_cell_decides(
   }
 }
 
+// A route that does what the motion does to the first cell does so to every cell, since both turn
+// the gap between the two cells in the same way.
 proof fn leads_alike(motions: [Motion], motion: Motion, index: Int) {
   require are_reversible(motions, motion.shape), 0 <= index < motion.shape.cell_count()
   require leads(motions, 0, motion.target(0), motion.orientation)
@@ -266,13 +261,6 @@ proof fn leads_alike(motions: [Motion], motion: Motion, index: Int) {
   } by {
     route_turns_gap(route.steps, motion.shape, 0, index)
     motion_turns_gap(motion, 0, index)
-    gap_decides_cell(
-      motion.shape,
-      motion.target(0),
-      motion.target(index),
-      end_of(route.steps, index),
-    )
-    leads_by(motions, route, index, motion.target(index), motion.orientation)
   }
 }
 

@@ -146,9 +146,3 @@ pub proof fn gap_turns_compose(
   claim turned_gap(shape, turned_gap(shape, before, first), second)
     == turned_gap(shape, before, first.then(second))
 }
-
-pub proof fn gap_decides_cell(shape: Shape, from: Int, a: Int, b: Int) {
-  require 0 <= from < shape.cell_count(), 0 <= a < shape.cell_count(), 0 <= b < shape.cell_count()
-  require gap(shape, from, a) == gap(shape, from, b)
-  claim a == b
-}
