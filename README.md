@@ -98,7 +98,7 @@ To turn a step or an offset, `orientation.apply(x, y)` returns where it points a
 - An `Arrow`, an `Orientation` and a step that's given to `apply` turn as geometry says. An optional turns what it holds.
 - Turning a `Vector` never makes a -0.0, which would change its heading.
 
-**For any type that turns consistently and has no floats.** The integers, Bool, Char, Text, `Arrow`, `Arrow?`, `Orientation` and `Orientation?` are proved to be such types.
+**For any type that turns consistently, and whose equal values are exactly alike.** That leaves out one with a float, a Set, a Map or a looser `equals` of its own. The integers, Bool, Char, Text, `Arrow`, `Arrow?`, `Orientation` and `Orientation?` are proved to be such types.
 - The expanded grid has every declared symmetry, and every one that `enforces` reports, whatever is written to it.
 - A write inside the grid is accepted exactly when the symmetries that leave its cell in place leave its value unchanged. It then reads back as it was written, and no unrelated cell changes. A refusal is `:outside` or `:value_not_symmetric`, and names that cell.
 - A new grid of an allowed size is made exactly when each symmetry fits it and leaves the blank unchanged. It shows the blank everywhere.
@@ -110,7 +110,8 @@ To turn a step or an offset, `orientation.apply(x, y)` returns where it points a
 
 ## What's only tested
 Random writes, additions and relaxations are compared with a model that uses only points and plain geometry. That and the examples in the tests cover the rest:
-- The last group of rules above for floats and `Vector`, how a `Vector` turns, and that a NaN is refused.
+- The last group of rules above for floats and `Vector`, and in one example for a value that holds a Set.
+- How a `Vector` turns, and that a NaN is refused.
 - The order of conflicts and of their cells, and that no cell is listed twice.
 - Which wordings `relax` takes as the same, and that `enforces` misses no symmetry.
 - Which values `generate` refuses, and that it asks once for each set.

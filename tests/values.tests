@@ -125,3 +125,25 @@ Backward is Turnable {
 test "a value that combines turns in the wrong order doesn't turn consistently" {
   expect not symgrid.turns_consistently(Backward { laid: each(Orientation.all) })
 }
+
+// The proofs leave this out, since two Sets are equal whatever their order, and a turn changes
+// that.
+data Pipe { ends: Set<Arrow> }
+
+Pipe is Turnable {
+  fn turned(self, orientation: Orientation) -> Pipe {
+    Pipe { ends: Set.of(@ends.map(end => end.turned(orientation))) }
+  }
+}
+
+test "a value that holds a Set suits a mirror line if the mirror only reorders it" {
+  mirror = Symmetry.mirror(:vertical, :middle)
+  across = Pipe { ends: Set.of([Arrow.east, Arrow.west]) }
+  bend = Pipe { ends: Set.of([Arrow.north, Arrow.east]) }
+  var grid = Grid<Pipe>.new(3, 1, across, [mirror])
+  expect grid.set(1, 0, bend) fails :value_not_symmetric(_)
+  grid.set(0, 0, bend)
+  grid.relax(mirror)
+  grid.add(mirror)
+  expect grid.rows() == [[bend, across, Pipe { ends: Set.of([Arrow.west, Arrow.north]) }]]
+}
