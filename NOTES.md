@@ -1,7 +1,7 @@
 # Notes
 
 ## Open questions about the spec
-- **What does a mirror or a turn that's off the middle do at the edges?** It wraps, as shifts do, so every cell has an image. The other reading, in which a cell whose image is outside stays free, would leave a grid that doesn't have the symmetry as a whole.
+- **What does a mirror or a turn that's off the middle do at the edges?** It wraps, as shifts do, so every cell has an image. That can make a second mirror line, or more turning centers, half the grid away: in a row of 6 with a mirror through cell 1, cell 4 refuses an east arrow too. The other reading, in which a cell whose image is outside stays free, would leave a grid that doesn't have the symmetry as a whole.
 - **Are cells always square?** Yes, so turns are by a quarter or a half, and there are no hexagons.
 - **Which cells "conflict" with a new symmetry?** Every cell of each set that couldn't share one value, and not only the odd one out, since the grid can't know which one is wrong.
 
@@ -22,5 +22,5 @@
 - Values agree when they're `==`, with no tolerance for floats. So 0.0 and -0.0 agree, and a set that's given both keeps one of them. A value that holds a NaN is refused, since it agrees with nothing.
 - A new grid whose blank the symmetries would turn, such as an east arrow with a vertical mirror, fails with the conflicts. So does an import that lacks a declared symmetry.
 - Adding a symmetry that's already declared in the same words does nothing.
-- Relaxing drops every declared symmetry that moves the cells the same way or the opposite way, and fails if there's none. It leaves no weaker symmetry behind, such as a quarter turn's half turn, and the others may still enforce the one that was dropped.
+- Relaxing drops every declared symmetry that moves and turns the cells the same way or the opposite way, and fails if there's none. It leaves no weaker symmetry behind, such as a quarter turn's half turn, and the others may still enforce the one that was dropped.
 - A candidate that doesn't fit the grid counts as a symmetry that the grid doesn't have.

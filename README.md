@@ -47,21 +47,21 @@ Everything wraps around the grid's edges. So a mirror that's off the middle also
 |-|-|
 | `Grid.new(width, height, blank, symmetries)` | Makes a grid that shows `blank` everywhere. |
 | `Grid.from_rows(rows, symmetries)` | Imports a full grid. |
-| `Grid.generate(width, height, symmetries, cell => value)` | Makes a grid from a value for the first cell of each set. Use it to force a symmetry on cells that conflict. |
+| `Grid.generate(width, height, symmetries, cell => value)` | Makes a grid from a value for the first cell of each set. Use it to force a symmetry on cells that conflict. A cell on a mirror line or a turning center still has to be given a value that suits it. |
 | `get(x, y)`, `set(x, y, value)` | Reads or writes a cell, in constant time. |
 | `rows()` | Returns the expanded grid. To save a grid, keep this and `declared`. |
 | `add(symmetry)` | Declares another symmetry, or fails with `:conflicts(list)`. |
 | `conflicts(symmetry)` | Returns that list without adding anything. Each conflict has the cells of one set that don't agree. |
 | `relax(symmetry)` | Drops a declared symmetry. |
 | `has_symmetry(symmetry)`, `symmetries_among(candidates)` | Says which symmetries the values have now. `usual_candidates()` lists some to try. |
-| `enforces(symmetry)` | Says whether the declared symmetries imply this one. |
+| `enforces(symmetry)` | Says whether the declared symmetries imply this one, even for values with a direction. So `:shift(1, 0)` doesn't enforce a mirror, though a grid of numbers then always has it. |
 | `matching_cells(x, y)`, `representatives()` | Lists the cells of one set, or one cell of each set. |
 | `width()`, `height()`, `stored_count()`, `declared` | Describe the grid. |
 
 A refused call fails with a `Problem`. A grid has from 1 to 4,294,967,295 cells. Making a grid, `add` and `relax` take time in proportion to the cells times the symmetries, and expand the grid while they work. A symmetry that follows from those before it costs almost nothing. Four million cells with two symmetries take about 0.4 s. Besides its values, a grid keeps 8 bytes for each cell and 8 for each set, which its copies share.
 
 ## Values
-Integers of up to 64 bits, floats, Bool, Char and Text have no direction. `Arrow` (eight ways), `Vector` (two floats) and `Orientation` (how a motif is laid) turn. Any of them may be optional. For a type of your own, say how it turns:
+Integers of up to 64 bits, floats, Bool, Char and Text have no direction. `Arrow` (eight ways), `Vector` (two floats) and `Orientation` (how a motif is laid) turn. Any of them may be optional. For a type of your own, even one that's just an Int with a range, say how it turns:
 
 ```stet
 import art/symgrid { Arrow, Orientation, Turnable }
