@@ -101,6 +101,15 @@ test "a vector keeps its heading when it's imported, and when a symmetry is adde
   expect headings(relaxed) == before
 }
 
+// Scaling a vector by 0 leaves zeros of either sign, and only such a vector suits a turning center.
+test "relaxing doesn't change a still vector, whatever the signs of its zeros" {
+  still = Vector { x: each(0.0, -0.0), y: each(0.0, -0.0) }
+  var grid = Grid<Vector>.new(2, 2, still, [:quarter_turn(:middle), :shift(1, 0)])
+  before = headings(grid)
+  grid.relax(:quarter_turn(:middle))
+  expect headings(grid) == before
+}
+
 // Every turn resets it, so two turns do agree with their combination.
 data Forgetful { height: Int }
 
