@@ -32,6 +32,17 @@ pub proof fn turns_make_no_negative_zero(vector: Vector, turn: Orientation) {
   claim has_negative_zero(vector.turned(turn)) == has_negative_zero(vector)
 }
 
+// A cell on a mirror line or a turning center can be reached by several routes, and relaxing may
+// change which one is used. They all show the same vector, down to the signs of its zeros.
+pub proof fn equal_turns_of_a_vector_are_alike(vector: Vector, a: Orientation, b: Orientation) {
+  claim if vector.turned(a) == vector.turned(b) { identical(vector.turned(a), vector.turned(b)) }
+}
+
+pub proof fn vectors_turn_consistently(vector: Vector, first: Orientation, second: Orientation) {
+  claim identical(vector.turned(:unchanged), vector)
+  claim identical(vector.turned(first).turned(second), vector.turned(first.then(second)))
+}
+
 pub proof fn optionals_turn_what_they_hold<T: Turnable>(value: T?, turn: Orientation) {
   claim if value is some(held) {
     identical(value.turned(turn), some(held.turned(turn)))
