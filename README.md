@@ -96,7 +96,7 @@ To turn a step or an offset, `orientation.apply(x, y)` returns where it points a
 **For the built-in values:**
 - Integers, floats, Bool, Char and Text are never changed by a turn.
 - An `Arrow`, an `Orientation` and a step that's given to `apply` turn as geometry says. An optional turns what it holds.
-- Turning a `Vector` never makes a -0.0, which would change its heading.
+- Turning a `Vector` never makes a -0.0, which would change its heading. Two turns have exactly the effect of their combination, and turns of one vector that are `==` have the same signs on their zeros.
 
 **For any type that turns consistently, and whose equal values are exactly alike.** That leaves out one with a float, a Set, a Map or a looser `equals` of its own. The integers, Bool, Char, Text, `Arrow`, `Arrow?`, `Orientation` and `Orientation?` are proved to be such types.
 - The expanded grid has every declared symmetry, and every one that `enforces` reports, whatever is written to it.

@@ -94,6 +94,9 @@ pub data Vector { x: F64, y: F64 }
 
 pub Vector is Turnable {
   fn turned(self, orientation: Orientation) -> Vector {
+    // A still vector has no direction, so zeros of different signs don't change places.
+    if @x == 0.0 and @y == 0.0 { return self }
+
     (x, y) = if orientation.swaps_axes { (@y, @x) } else { (@x, @y) }
     Vector {
       x: if orientation.flips_x { opposite(x) } else { x },
