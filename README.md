@@ -95,7 +95,7 @@ To turn a step or an offset, `orientation.apply(x, y)` returns where it points a
 
 **For the built-in values:**
 - Integers, floats, Bool, Char and Text are never changed by a turn.
-- An `Arrow`, an `Orientation` and a step that's given to `apply` turn as geometry says. An optional turns what it holds.
+- An `Arrow`, a `Vector`, an `Orientation` and a step that's given to `apply` turn as geometry says. An optional turns what it holds.
 - Turning a `Vector` never makes a -0.0, which would change its heading. Two turns have exactly the effect of their combination, and turns of one vector that are `==` have the same signs on their zeros.
 
 **For any type that turns consistently, and whose equal values are exactly alike.** That leaves out one with a float, a Set, a Map or a looser `equals` of its own. The integers, Bool, Char, Text, `Arrow`, `Arrow?`, `Orientation` and `Orientation?` are proved to be such types.
@@ -111,7 +111,7 @@ To turn a step or an offset, `orientation.apply(x, y)` returns where it points a
 ## What's only tested
 Random writes, additions and relaxations are compared with a model that uses only points and plain geometry. That and the examples in the tests cover the rest:
 - The last group of rules above for floats and `Vector`, and in one example for a value that holds a Set.
-- How a `Vector` turns, and that a NaN is refused.
+- That a NaN is refused.
 - The order of conflicts and of their cells, and that no cell is listed twice.
 - Which wordings `relax` takes as the same, and that `enforces` misses no symmetry.
 - Which values `generate` refuses, and that it asks once for each set.

@@ -26,6 +26,23 @@ pub proof fn motifs_turn_with_their_cells(motif: Orientation, turn: Orientation,
   claim step_after(motif.turned(turn), x, y) == step_after(turn, laid.0, laid.1)
 }
 
+pub proof fn vectors_turn_as_geometry_says(vector: Vector, turn: Orientation) {
+  require not vector.x.is_nan(), not vector.y.is_nan()
+
+  spec x = vector.x
+  spec y = vector.y
+  claim (vector.turned(turn).x, vector.turned(turn).y) == match turn {
+    :unchanged => (x, y)
+    :quarter_turn => (-y, x)
+    :half_turn => (-x, -y)
+    :three_quarter_turn => (y, -x)
+    :vertical_mirror => (-x, y)
+    :horizontal_mirror => (x, -y)
+    :diagonal_mirror => (y, x)
+    :antidiagonal_mirror => (-y, -x)
+  }
+}
+
 // A grid takes values that are `==` as the same, but a heading tells 0.0 from -0.0. Since no turn
 // makes a negative zero, a grid of vectors shows none unless it was given one.
 pub proof fn turns_make_no_negative_zero(vector: Vector, turn: Orientation) {
