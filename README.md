@@ -103,7 +103,7 @@ To turn a step or an offset, `orientation.apply(x, y)` returns where it points a
 - A write inside the grid is accepted exactly when the symmetries that leave its cell in place leave its value unchanged. It then reads back as it was written, and no unrelated cell changes. A refusal is `:outside` or `:value_not_symmetric`, and names that cell.
 - A new grid of an allowed size is made exactly when each symmetry fits it and leaves the blank unchanged. It shows the blank everywhere.
 - An import succeeds exactly when its rows make a rectangle of an allowed size that has the declared symmetries. It shows just what it was given.
-- If `generate` succeeds, the first cell of each set shows the closure's value for it. That's proved for closures with no effects.
+- If `generate` succeeds, the first cell of each set shows the closure's value for it. Given an allowed size and symmetries that fit, it fails only with `:value_not_symmetric`, naming a set's first cell whose value doesn't suit it. That's proved for closures with no effects.
 - Relaxing changes no visible value.
 - `add` succeeds exactly when `has_symmetry` is true, and changes no visible value. It fails with `:does_not_fit` for a symmetry that doesn't fit, and otherwise only with conflicts.
 - The conflicts from `add`, `conflicts` or an import have one entry for each set in which the symmetries are broken, with just that set's cells.
@@ -114,8 +114,8 @@ Random writes, additions and relaxations are compared with a model that uses onl
 - That a NaN is refused.
 - The order of conflicts and of their cells, and that no cell is listed twice.
 - Which wordings `relax` takes as the same, and that `enforces` misses no symmetry.
-- Which values `generate` refuses, and that it asks once for each set.
-- Which problem a grid that isn't made fails with, apart from an import's conflicts, and each problem's message.
+- That `generate` asks once for each set, and names the first cell that it refuses.
+- Which problem a grid that isn't made fails with, apart from an import's conflicts and `generate`'s, and each problem's message.
 - `usual_candidates`, and that each arrow's name matches its direction.
 
 Nothing checks your own `turned` unless you call `turns_consistently`, and that tries only the value that it's given.

@@ -123,6 +123,19 @@ pub fn Grid.generate(
     }
   }
 
+  claim if Shape.checked(width, height) is some(checked) and not all_fit(declared, checked) {
+    fails problem and names_misfit(problem, declared, checked)
+  }
+
+  // Otherwise, it only refuses a value that doesn't suit its cell.
+  claim if is_lawful<T>()
+      and Shape.checked(width, height) is some(checked)
+      and all_fit(declared, checked)
+      and fails {
+    fails :value_not_symmetric(blamed)
+      and is_unsuitable(value_at(blamed), blamed, checked, declared)
+  }
+
   shape = Shape.checked(width, height) else fail :bad_size(width, height)
   layout = layout_for(shape, declared)
   var values = List<T>()
@@ -134,6 +147,7 @@ pub fn Grid.generate(
 
     cell = layout.first_cell(done)
     value = value_at(cell)
+    proof if is_lawful<T>() { stored_value_suits(layout, set.first, value) }
     check_value(value, set, cell)
     values.push(value)
   }
@@ -531,5 +545,20 @@ spec fn is_layout_for(layout: Layout, declared: [Symmetry]) -> Bool {
 spec fn is_unchanged_in_place<T: Turnable>(value: T, motions: [Motion], index: Int) -> Bool {
   every turn: Orientation {
     not leads(motions, index, index, turn) or value.turned(turn) == value
+  }
+}
+
+// The cell is the first of its set, and symmetries that leave it in place would change the value.
+spec fn is_unsuitable<T: Turnable>(
+  value: T,
+  cell: Cell,
+  shape: Shape,
+  declared: [Symmetry],
+) -> Bool {
+  any layout: Layout {
+    layout.shape == shape and is_layout_for(layout, declared) and any set in layout.sets {
+      shape.cell_at(set.first) == cell
+        and not is_unchanged_in_place(value, layout.motions, set.first)
+    }
   }
 }

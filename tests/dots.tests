@@ -29,7 +29,7 @@ fn dots_of(cell: Cell) -> List<Dot> {
   dot_offsets.map(((x, y)) => Dot { x: 6 * cell.x + 3 + x, y: 6 * cell.y + 3 + y })
 }
 
-pub type Model { width: Int, height: Int, pub declared: List<Symmetry>, inked: Set<Dot> }
+pub type Model { pub width: Int, pub height: Int, pub declared: List<Symmetry>, inked: Set<Dot> }
 
 pub fn Model.blank(width: Int, height: Int) -> Model {
   Model { width, height, declared: [], inked: Set() }

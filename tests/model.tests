@@ -22,6 +22,18 @@ fn any_motif(edit rng: random.Rng) -> Motif {
   Motif { ink: if rng.below(2) == 0 { symmetric[rng.below(11)] } else { u8(rng.below(256)) } }
 }
 
+fn any_blank_model(edit rng: random.Rng) -> Model {
+  width = 1 + rng.below(6)
+  height = if rng.below(2) == 0 { width } else { 1 + rng.below(6) }
+  var model = Model.blank(width, height)
+  for _ in 0..rng.below(4) {
+    symmetry = any_symmetry(edit rng)
+    if model.fits(symmetry) { model.declared.push_unique(symmetry) }
+  }
+
+  model
+}
+
 fn write(edit grid: Grid<Motif>, edit model: Model, edit rng: random.Rng) {
   cell = Cell { x: rng.below(grid.width()), y: rng.below(grid.height()) }
   motif = any_motif(edit rng)
@@ -73,15 +85,8 @@ fn expect_same(grid: Grid<Motif>, model: Model) {
 
 test "a grid agrees with the model" (seed: u64) {
   var rng = random.new(seed)
-  width = 1 + rng.below(6)
-  height = if rng.below(2) == 0 { width } else { 1 + rng.below(6) }
-  var model = Model.blank(width, height)
-  for _ in 0..rng.below(4) {
-    symmetry = any_symmetry(edit rng)
-    if model.fits(symmetry) { model.declared.push_unique(symmetry) }
-  }
-
-  var grid = Grid<Motif>.generate(width, height, model.declared, _ => Motif { ink: 0 })
+  var model = any_blank_model(edit rng)
+  var grid = Grid<Motif>.generate(model.width, model.height, model.declared, _ => Motif { ink: 0 })
   for _ in 0..12 {
     symmetry = any_symmetry(edit rng)
     expect grid.enforces(symmetry) == model.enforces(symmetry)
@@ -94,6 +99,26 @@ test "a grid agrees with the model" (seed: u64) {
 
     expect_same(grid, model)
   }
+}
+
+test "generate takes and refuses the values that the model does" (seed: u64) {
+  var rng = random.new(seed)
+  var model = any_blank_model(edit rng)
+  (width, height) = (model.width, model.height)
+  given = Map.of(model.cells(), cell => (cell, any_motif(edit rng)))
+  for set in model.sets() {
+    if not model.write(set[0], given[set[0]]) {
+      expect Grid<Motif>.generate(
+        width,
+        height,
+        model.declared,
+        cell => given[cell],
+      ) fails :value_not_symmetric(blamed) and blamed == set[0]
+      return
+    }
+  }
+
+  expect_same(Grid<Motif>.generate(width, height, model.declared, cell => given[cell]), model)
 }
 
 // On a small grid, many of these are the same symmetry in other words, and many only nearly are.
