@@ -39,6 +39,13 @@ test "a NaN is refused inside another value, and changes nothing" {
   expect Grid<Vector>.new(2, 1, Vector { x, y }) fails :not_a_number(Cell { x: 0, y: 0 })
 }
 
+test "an import names the cell that holds a NaN, wherever it is" {
+  cell = Cell { x: each(0..3), y: each(0..2) }
+  var rows = List.filled(2, List.filled(3, 1.0))
+  rows[cell.y][cell.x] = 0.0 / 0.0
+  expect Grid<F64>.from_rows(rows, [mirror]) fails :not_a_number(blamed) and blamed == cell
+}
+
 test "a problem's message has its details" {
   cell = Cell { x: 1, y: 2 }
   (problem, message) = each<(Problem, Text)>(
