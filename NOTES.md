@@ -2,6 +2,7 @@
 
 ## Open questions about the spec
 - **What does a mirror or a turn that's off the middle do at the edges?** It wraps, as shifts do, so every cell has an image. That can make a second mirror line, or more turning centers, half the grid away: in a row of 6 with a mirror through cell 1, cell 4 refuses an east arrow too. The other reading, in which a cell whose image is outside stays free, would leave a grid that doesn't have the symmetry as a whole.
+- **May a grid that isn't square have a quarter turn or a diagonal mirror, if it repeats a square tile?** No, so an 8 by 4 border with `:shift(4, 0)` refuses one. Edit the tile and repeat it, as the demo does. Allowing it would make one symmetry depend on another, so that the shift couldn't be relaxed alone.
 - **Are cells always square?** Yes, so turns are by a quarter or a half, and there are no hexagons.
 - **Which cells "conflict" with a new symmetry?** Every cell of each set that couldn't share one value, and not only the odd one out, since the grid can't know which one is wrong.
 
