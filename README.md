@@ -1,5 +1,5 @@
 # symgrid
-A grid that keeps its symmetry, for ornament editors, puzzle makers and simulations. You declare mirrors, turns and repeats. The grid stores one value for each set of cells that they relate, so a write appears in all the matching places, with arrows turned to suit.
+A grid that keeps its symmetry, for ornament editors, puzzle makers and simulations. You declare mirrors, turns, glides and repeats. The grid stores one value for each set of cells that they relate, so a write appears in all the matching places, with arrows turned to suit.
 
 Add it to a project with `stet add PATH_TO_THIS_FOLDER art/symgrid`.
 
@@ -37,10 +37,11 @@ x runs to the right and y down, both from 0.
 | `:mirror(axis, point)` | Reflects in a line through the point. The axis is the line's direction: `:vertical`, `:horizontal`, `:diagonal` (╲) or `:antidiagonal` (╱). |
 | `:half_turn(point)`, `:quarter_turn(point)` | Turns about the point. |
 | `:shift(right, down)` | Repeats the grid at that distance. |
+| `:glide(axis, point, distance)` | Reflects as that mirror does, and then slides along its line, like a trail of footprints. The distance is any Int. It counts cells on a vertical or horizontal line. On a diagonal one, each unit is half a cell across and half a cell down or up. |
 
 A point is the grid's `:middle`, or is in a cell: `:cell(x, y)` is its center, `:corner(x, y)` its top left corner, and `:left_edge(x, y)` and `:top_edge(x, y)` the middles of those edges.
 
-Everything wraps around the grid's edges. So a mirror that's off the middle also pairs up the cells that are left over, and a shift of 4 in a grid that's 6 wide repeats every 2 cells. A quarter turn or a diagonal mirror needs a square grid, and can't be on the middle of an edge.
+Everything wraps around the grid's edges. So a mirror that's off the middle also pairs up the cells that are left over, and a shift of 4 in a grid that's 6 wide repeats every 2 cells. A quarter turn or a diagonal mirror needs a square grid, and can't be on the middle of an edge. A glide on either diagonal needs a square grid too, and its distance has to be odd if its point is the middle of an edge, and otherwise even.
 
 ## Calls
 | Call | What it does |

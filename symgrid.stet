@@ -1,5 +1,5 @@
-// A grid that stores one value for each set of cells that its mirrors, turns and shifts relate, so
-// that a write appears in all the matching places. A call that fails changes nothing.
+// A grid that stores one value for each set of cells that its mirrors, turns, glides and shifts
+// relate, so that a write appears in all the matching places. A call that fails changes nothing.
 
 pub module
 

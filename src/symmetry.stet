@@ -6,8 +6,14 @@ import ./orientation { Orientation }
 import ./shape { Cell, Shape, Side }
 
 // A mirror has a line that runs along an axis and through a point. A shift goes that many cells to
-// the right and down. Whatever any of them takes past an edge comes back in at the opposite one.
-pub type Symmetry = mirror(Axis, Point) | half_turn(Point) | quarter_turn(Point) | shift(Int, Int)
+// the right and down. A glide reflects as a mirror does, and then slides a distance along the line.
+// Whatever any of them takes past an edge comes back in at the opposite one.
+pub type Symmetry =
+  | mirror(Axis, Point)
+  | half_turn(Point)
+  | quarter_turn(Point)
+  | shift(Int, Int)
+  | glide(Axis, Point, Int)
 
 // The diagonal runs down and to the right, and the antidiagonal up and to the right.
 pub table Axis | reflection: Orientation {
@@ -49,6 +55,8 @@ pub fn Motion.of(symmetry: Symmetry, shape: Shape) -> Motion fails Misfit {
     :half_turn(point) => around(point, :half_turn, shape)
     :quarter_turn(point) => around(point, :quarter_turn, shape)
     :shift(right, down) => wrapped(shape, :unchanged, right, down)
+    :glide(axis, point, distance) =>
+      around(point, axis.reflection, shape, half_cells_along(axis, distance, shape))
   }
 }
 
@@ -116,14 +124,30 @@ fn along_axis(position: Int, is_flipped: Bool, slide: Int, length: Side) -> Int 
 }
 
 // Turning about a point is the same as turning about the middle, and then sliding that point back
-// to where it was.
-fn around(point: Point, orientation: Orientation, shape: Shape) -> Motion fails Misfit {
+// to where it was. A glide slides further, by a number of half cells to the right and down.
+fn around(
+  point: Point,
+  orientation: Orientation,
+  shape: Shape,
+  further: (Int, Int) = (0, 0),
+) -> Motion fails Misfit {
   if orientation.swaps_axes and shape.width != shape.height { fail :needs_square_grid }
 
   (x, y) = half_cells_from_middle(point, shape)
   (turned_x, turned_y) = orientation.apply(x, y)
-  if (x - turned_x) % 2 != 0 or (y - turned_y) % 2 != 0 { fail :splits_cells }
-  wrapped(shape, orientation, (x - turned_x) / 2, (y - turned_y) / 2)
+  (right, down) = (x - turned_x + further.0, y - turned_y + further.1)
+  if right % 2 != 0 or down % 2 != 0 { fail :splits_cells }
+  wrapped(shape, orientation, right / 2, down / 2)
+}
+
+// How far a glide slides to the right and down. Whole laps are dropped first, so nothing overflows.
+fn half_cells_along(axis: Axis, distance: Int, shape: Shape) -> (Int, Int) {
+  match axis {
+    :vertical => (0, 2 * distance.floor_mod(shape.height))
+    :horizontal => (2 * distance.floor_mod(shape.width), 0)
+    :diagonal => (distance.floor_mod(2 * shape.width), distance.floor_mod(2 * shape.height))
+    :antidiagonal => (distance.floor_mod(2 * shape.width), -distance.floor_mod(2 * shape.height))
+  }
 }
 
 fn half_cells_from_middle(point: Point, shape: Shape) -> (Int, Int) {
@@ -161,25 +185,31 @@ pub spec fn Motion.target(self, index: Int) -> Int {
   if 0 <= index < @shape.cell_count() { @shape.index_of(@moved(@shape.cell_at(index))) } else { 0 }
 }
 
-// A symmetry that exchanges rows and columns needs a square grid, and can't be on the middle of an
-// edge. Every other one fits every grid.
+// A symmetry that exchanges rows and columns needs a square grid. It's on the middle of an edge
+// just if it's a glide of an odd distance. Every other one fits every grid.
 pub spec fn misfit_of(symmetry: Symmetry, shape: Shape) -> Misfit? {
   match symmetry {
     :quarter_turn(point) | :mirror(:diagonal | :antidiagonal, point) => {
       if shape.width != shape.height { return :needs_square_grid }
       if point is :left_edge(_, _) | :top_edge(_, _) { :splits_cells } else { none }
     }
+    :glide(:diagonal | :antidiagonal, point, distance) => {
+      if shape.width != shape.height { return :needs_square_grid }
+      is_on_edge = point is :left_edge(_, _) | :top_edge(_, _)
+      if is_on_edge == (distance % 2 == 0) { :splits_cells } else { none }
+    }
     :half_turn(_) | :mirror(:vertical | :horizontal, _) | :shift(_, _) => none
+    :glide(:vertical | :horizontal, _, _) => none
   }
 }
 
 // How a symmetry turns the values that it moves.
 pub spec fn orientation_of(symmetry: Symmetry) -> Orientation {
   match symmetry {
-    :mirror(:vertical, _) => :vertical_mirror
-    :mirror(:horizontal, _) => :horizontal_mirror
-    :mirror(:diagonal, _) => :diagonal_mirror
-    :mirror(:antidiagonal, _) => :antidiagonal_mirror
+    :mirror(:vertical, _) | :glide(:vertical, _, _) => :vertical_mirror
+    :mirror(:horizontal, _) | :glide(:horizontal, _, _) => :horizontal_mirror
+    :mirror(:diagonal, _) | :glide(:diagonal, _, _) => :diagonal_mirror
+    :mirror(:antidiagonal, _) | :glide(:antidiagonal, _, _) => :antidiagonal_mirror
     :half_turn(_) => :half_turn
     :quarter_turn(_) => :quarter_turn
     :shift(_, _) => :unchanged
@@ -191,6 +221,7 @@ pub spec fn orientation_of(symmetry: Symmetry) -> Orientation {
 spec fn takes(symmetry: Symmetry, shape: Shape, from: Cell, to: Cell) -> Bool {
   (pivot_x, pivot_y) = match symmetry {
     :mirror(_, point) | :half_turn(point) | :quarter_turn(point) => position_of(point, shape)
+    :glide(_, point, _) => position_of(point, shape)
     :shift(_, _) => (0, 0)
   }
 
@@ -203,6 +234,10 @@ spec fn takes(symmetry: Symmetry, shape: Shape, from: Cell, to: Cell) -> Bool {
     :half_turn(_) => (-x, -y)
     :quarter_turn(_) => (-y, x)
     :shift(right, down) => (x + 2 * right, y + 2 * down)
+    :glide(:vertical, _, distance) => (-x, y + 2 * distance)
+    :glide(:horizontal, _, distance) => (x + 2 * distance, -y)
+    :glide(:diagonal, _, distance) => (y + distance, x + distance)
+    :glide(:antidiagonal, _, distance) => (-y + distance, -x - distance)
   }
 
   is_whole_laps(pivot_x + moved_x - (2 * to.x + 1), shape.width)

@@ -26,6 +26,13 @@ test "shifts, and mirrors and turns that are off the middle, wrap around" {
   expect moved_letters(:quarter_turn(:corner(1, 1)), "abc/def/ghi") == "dag/ebh/fci"
 }
 
+test "a glide reflects, and then slides along its line" {
+  expect moved_letters(:glide(:horizontal, :middle, 1), "abc/def") == "fde/cab"
+  expect moved_letters(:glide(:vertical, :middle, 1), "ab/cd/ef") == "fe/ba/dc"
+  expect moved_letters(:glide(:diagonal, :middle, 2), "abc/def/ghi") == "icf/gad/hbe"
+  expect moved_letters(:glide(:antidiagonal, :middle, 2), "abc/def/ghi") == "bhe/agd/cif"
+}
+
 test "a symmetry has to take cells to cells" {
   expect moved_letters(:quarter_turn(:middle), "abc/def") fails :needs_square_grid
   expect moved_letters(:mirror(:diagonal, :cell(0, 0)), "abc/def") fails :needs_square_grid

@@ -55,6 +55,7 @@ fn Model.motif_at(self, cell: Cell) -> Motif {
 // Whether the symmetry takes the grid to itself, and the center of a cell to the center of a cell.
 pub fn Model.fits(self, symmetry: Symmetry) -> Bool {
   needs_square = symmetry is :quarter_turn(_) | :mirror(:diagonal | :antidiagonal, _)
+    or symmetry is :glide(:diagonal | :antidiagonal, _, _)
   center = @image(symmetry, Dot { x: 3, y: 3 })
   (@width == @height or not needs_square) and center.x % 6 == 3 and center.y % 6 == 3
 }
@@ -124,6 +125,7 @@ fn Model.matching(self, dot: Dot) -> List<Dot> {
 fn Model.image(self, symmetry: Symmetry, dot: Dot) -> Dot {
   pivot = match symmetry {
     :mirror(_, point) | :half_turn(point) | :quarter_turn(point) => @position(point)
+    :glide(_, point, _) => @position(point)
     :shift(_, _) => Dot { x: 0, y: 0 }
   }
 
@@ -136,6 +138,10 @@ fn Model.image(self, symmetry: Symmetry, dot: Dot) -> Dot {
     :half_turn(_) => (-x, -y)
     :quarter_turn(_) => (-y, x)
     :shift(right, down) => (x + 6 * right, y + 6 * down)
+    :glide(:vertical, _, distance) => (-x, y + 6 * distance)
+    :glide(:horizontal, _, distance) => (x + 6 * distance, -y)
+    :glide(:diagonal, _, distance) => (y + 3 * distance, x + 3 * distance)
+    :glide(:antidiagonal, _, distance) => (-y + 3 * distance, -x - 3 * distance)
   }
 
   Dot { x: (pivot.x + to_x).floor_mod(6 * @width), y: (pivot.y + to_y).floor_mod(6 * @height) }

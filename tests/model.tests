@@ -8,10 +8,11 @@ fn any_symmetry(edit rng: random.Rng) -> Symmetry {
   (x, y) = (rng.below(17) - 8, rng.below(17) - 8)
   points: List<Point> = [:middle, :cell(x, y), :corner(x, y), :left_edge(x, y), :top_edge(x, y)]
   point = points[rng.below(points.size)]
-  match rng.below(8) {
+  match rng.below(11) {
     0 => :half_turn(point)
     1 => :quarter_turn(point)
     2 | 3 => :shift(x, y)
+    4..=6 => :glide(Axis.all[rng.below(4)], point, rng.below(29) - 14)
     else => :mirror(Axis.all[rng.below(4)], point)
   }
 }
@@ -128,6 +129,10 @@ fn wordings() -> List<Symmetry> {
   for point in [Point.middle, :cell(1, 1), :cell(-2, 0), :corner(0, 0), :left_edge(2, 0)] {
     all.extend([:half_turn(point), :quarter_turn(point)])
     all.extend(Axis.all.map(axis => Symmetry.mirror(axis, point)))
+  }
+
+  for (point, distance) in [(Point.middle, 0), (:middle, 2), (:middle, -2), (:left_edge(2, 0), 1)] {
+    all.extend(Axis.all.map(axis => Symmetry.glide(axis, point, distance)))
   }
 
   all

@@ -9,6 +9,9 @@ test "every call says the same of a symmetry that doesn't fit" {
     (2, :quarter_turn(:top_edge(1, 1)), :needs_square_grid),
     (3, :quarter_turn(:left_edge(1, 1)), :splits_cells),
     (3, :mirror(:diagonal, :top_edge(1, 1)), :splits_cells),
+    (2, :glide(:antidiagonal, :middle, 1), :needs_square_grid),
+    (3, :glide(:antidiagonal, :left_edge(1, 1), 0), :splits_cells),
+    (3, :glide(:diagonal, :corner(1, 1), -1), :splits_cells),
   )
 
   expected = Problem.does_not_fit(symmetry, misfit)
