@@ -131,6 +131,9 @@ fn around(
   shape: Shape,
   further: (Int, Int) = (0, 0),
 ) -> Motion fails Misfit {
+  proved require -2 * shape.width < further.0 < 2 * shape.width
+  proved require -2 * shape.height < further.1 < 2 * shape.height
+
   if orientation.swaps_axes and shape.width != shape.height { fail :needs_square_grid }
 
   (x, y) = half_cells_from_middle(point, shape)

@@ -8,9 +8,22 @@ pub proof fn motion_follows_geometry(symmetry: Symmetry, shape: Shape, cell: Cel
     takes(symmetry, shape, cell, motion.moved(cell))
   }
 
-  if symmetry is :mirror(axis, point) { turns_about(point, axis.reflection, shape, cell) }
-  if symmetry is :half_turn(point) { turns_about(point, :half_turn, shape, cell) }
-  if symmetry is :quarter_turn(point) { turns_about(point, :quarter_turn, shape, cell) }
+  still = (0, 0)
+  slide_is_reduced(:vertical, 0, shape)
+  if symmetry is :mirror(axis, point) {
+    turns_about(point, axis.reflection, shape, cell, still, still)
+  }
+
+  if symmetry is :half_turn(point) { turns_about(point, :half_turn, shape, cell, still, still) }
+  if symmetry is :quarter_turn(point) {
+    turns_about(point, :quarter_turn, shape, cell, still, still)
+  }
+
+  if symmetry is :glide(axis, point, distance) {
+    further = half_cells_along(axis, distance, shape)
+    slide_is_reduced(axis, distance, shape)
+    turns_about(point, axis.reflection, shape, cell, further, exact_slide(axis, distance))
+  }
 
   // A shift is a slide along each axis.
   if symmetry is :shift(right, down) {
@@ -23,35 +36,78 @@ spec fn signed(n: Int, is_flipped: Bool) -> Int {
   if is_flipped { -n } else { n }
 }
 
-proof fn turns_about(point: Point, turn: Orientation, shape: Shape, cell: Cell) {
-  require shape.has(cell)
+// `half_cells_along`, before its whole laps are dropped.
+spec fn exact_slide(axis: Axis, distance: Int) -> (Int, Int) {
+  match axis {
+    :vertical => (0, 2 * distance)
+    :horizontal => (2 * distance, 0)
+    :diagonal => (distance, distance)
+    :antidiagonal => (distance, -distance)
+  }
+}
+
+proof fn slide_is_reduced(axis: Axis, distance: Int, shape: Shape) {
+  spec slide = exact_slide(axis, distance)
+  spec further = half_cells_along(axis, distance, shape)
+  claim is_whole_laps(slide.0 - further.0, shape.width)
+  claim is_whole_laps(slide.1 - further.1, shape.height)
+}
+
+proof fn turns_about(
+  point: Point,
+  turn: Orientation,
+  shape: Shape,
+  cell: Cell,
+  further: (Int, Int),
+  slide: (Int, Int),
+) {
+  require shape.has(cell), further.0.abs() < 2 * shape.width, further.1.abs() < 2 * shape.height
+  require is_whole_laps(slide.0 - further.0, shape.width),
+    is_whole_laps(slide.1 - further.1, shape.height)
 
   spec pivot = position_of(point, shape)
   spec x = 2 * cell.x + 1 - pivot.0
   spec y = 2 * cell.y + 1 - pivot.1
-  claim if around(point, turn, shape) returns motion {
+  claim if around(point, turn, shape, further) returns motion {
     to = motion.moved(cell)
     is_whole_laps(
-      pivot.0 + signed(if turn.swaps_axes { y } else { x }, turn.flips_x) - (2 * to.x + 1),
+      pivot.0
+        + slide.0
+        + signed(if turn.swaps_axes { y } else { x }, turn.flips_x)
+        - (2 * to.x + 1),
       shape.width,
     )
       and is_whole_laps(
-        pivot.1 + signed(if turn.swaps_axes { x } else { y }, turn.flips_y) - (2 * to.y + 1),
+        pivot.1
+          + slide.1
+          + signed(if turn.swaps_axes { x } else { y }, turn.flips_y)
+          - (2 * to.y + 1),
         shape.height,
       )
   }
 
-  if around(point, turn, shape) succeeds {
+  if around(point, turn, shape, further) succeeds {
     near = half_cells_from_middle(point, shape)
     pivot_is_reduced(point, shape)
+
+    // This is where the pivot slides to.
+    end = (pivot.0 + slide.0, pivot.1 + slide.1)
+    near_end = (near.0 + further.0, near.1 + further.1)
+    laps_add(pivot.0 - shape.width - near.0, slide.0 - further.0, shape.width)
+    laps_add(pivot.1 - shape.height - near.1, slide.1 - further.1, shape.height)
     if turn.swaps_axes {
-      turns_along(cell.y, turn.flips_x, shape.width, pivot.0, near.0, pivot.1, near.1)
-      turns_along(cell.x, turn.flips_y, shape.height, pivot.1, near.1, pivot.0, near.0)
+      turns_along(cell.y, turn.flips_x, shape.width, end.0, near_end.0, pivot.1, near.1)
+      turns_along(cell.x, turn.flips_y, shape.height, end.1, near_end.1, pivot.0, near.0)
     } else {
-      turns_along(cell.x, turn.flips_x, shape.width, pivot.0, near.0, pivot.0, near.0)
-      turns_along(cell.y, turn.flips_y, shape.height, pivot.1, near.1, pivot.1, near.1)
+      turns_along(cell.x, turn.flips_x, shape.width, end.0, near_end.0, pivot.0, near.0)
+      turns_along(cell.y, turn.flips_y, shape.height, end.1, near_end.1, pivot.1, near.1)
     }
   }
+}
+
+proof fn laps_add(a: Int, b: Int, length: Side) {
+  require is_whole_laps(a, length), is_whole_laps(b, length)
+  claim is_whole_laps(a + b, length)
 }
 
 proof fn pivot_is_reduced(point: Point, shape: Shape) {
@@ -73,7 +129,7 @@ proof fn turns_along(
 ) {
   spec gap = near - signed(source_near, is_flipped)
 
-  require 0 <= position < length, gap % 2 == 0, -2 * length <= gap <= 2 * length
+  require 0 <= position < length, gap % 2 == 0, -4 * length <= gap <= 4 * length
   require is_whole_laps(pivot - length - near, length)
   require is_whole_laps(source_pivot - length - source_near, length)
 
