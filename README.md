@@ -17,7 +17,7 @@ fn main() {
 
   // Import a full grid, and keep the symmetries that it turns out to have.
   var tiles = Grid<Int>.from_rows([[1, 2, 1, 2], [3, 4, 3, 4]])
-  for symmetry in tiles.symmetries_among(tiles.usual_candidates()) { tiles.add(symmetry) }
+  for symmetry in tiles.find_symmetries() { tiles.add(symmetry) }
   Console.print("{tiles.declared}")  // [shift(2, 0)]
 
   tiles.relax(:shift(2, 0))
@@ -54,12 +54,23 @@ Everything wraps around the grid's edges. So a mirror that's off the middle also
 | `add(symmetry)` | Declares another symmetry, or fails with `:conflicts(list)`. |
 | `conflicts(symmetry)` | Returns that list without adding anything. Each conflict has the cells of one set that don't agree. |
 | `relax(symmetry)` | Drops a declared symmetry. |
+| `find_symmetries()` | Returns a short list from which every symmetry of the visible values follows. It can all be added with no conflict. |
 | `has_symmetry(symmetry)`, `symmetries_among(candidates)` | Says which symmetries the values have now. `usual_candidates()` lists some to try. |
 | `enforces(symmetry)` | Says whether the declared symmetries imply this one, even for values with a direction. So `:shift(1, 0)` doesn't enforce a mirror, though a grid of numbers then always has it. |
 | `matching_cells(x, y)`, `representatives()` | Lists the cells of one set, or one cell of each set. |
 | `width()`, `height()`, `stored_count()`, `declared` | Describe the grid. |
 
 A refused call fails with a `Problem`. A grid has from 1 to 4,294,967,295 cells. Making a grid, `add` and `relax` take time in proportion to the cells times the symmetries, and expand the grid while they work. A symmetry that follows from those before it costs almost nothing. Four million cells with two symmetries take about 0.4 s. Besides its values, a grid keeps 8 bytes for each cell and 8 for each set, which its copies share.
+
+## Finding
+`find_symmetries` looks only at the visible values, and never fails. Its list is as if you went through all the symmetries that the grid has, in this order, and kept each one that those kept so far wouldn't enforce:
+1. Shifts of less than the width to the right and less than the height down, neither negative. Fewest down comes first, and then fewest right.
+2. Mirrors, by axis and then by point.
+3. Quarter turns, by point.
+4. Half turns, by point.
+5. Glides, by axis, then by point, and then by distance from 1 upward.
+
+Axes go vertical, horizontal, diagonal, antidiagonal. Points begin with the middle, and then go through the cells in reading order, taking each one's center, corner, left edge and top edge. A symmetry that moves and turns nothing is never listed, so the list may be empty. But a single row of numbers does list `mirror(horizontal, middle)`, which moves no cell and would turn an arrow.
 
 ## Values
 Integers of up to 64 bits, floats, Bool, Char and Text have no direction. `Arrow` (eight ways), `Vector` (two floats) and `Orientation` (how a motif is laid) turn. Any of them may be optional. For a type of your own, even one that's just an Int with a range, say how it turns:

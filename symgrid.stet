@@ -12,6 +12,7 @@ import ./src/layout as layouts { CellSet, Layout, are_related, imply, leads }
 import ./src/orientation as orientations
 import ./src/picture as pictures { keeps, keeps_all, lists_torn_cells, suit }
 import ./src/problem as problems
+import ./src/search
 import ./src/shape as shapes { Shape, is_allowed_size }
 import ./src/symmetry as symmetries { Motion, misfit_of, orientation_of }
 import ./src/turnable { is_lawful }
@@ -387,6 +388,12 @@ pub fn Grid.symmetries_among(self, candidates: [Symmetry]) -> List<Symmetry> {
   }
 
   candidates.filter(symmetry => @has_symmetry(symmetry))
+}
+
+// Returns a short list from which every symmetry of the visible values follows, whatever is
+// declared. All of it can be added with no conflict. README.md gives its order.
+pub fn Grid.find_symmetries(self) -> List<Symmetry> {
+  search.find_symmetries(@picture(), @layout.shape)
 }
 
 // The mirrors and turns about the middle that fit the grid, and then the shifts along a row or a

@@ -2,7 +2,7 @@
 // has eight dots, each a knight's move from its center. A picture is the dots that are inked, and a
 // symmetry is plain geometry on those.
 
-import symgrid { Cell, Orientation, Point, Symmetry, Turnable }
+import symgrid { Axis, Cell, Orientation, Point, Symmetry, Turnable }
 
 const dot_offsets = [(2, 1), (1, 2), (-1, 2), (-2, 1), (-2, -1), (-1, -2), (1, -2), (2, -1)]
 
@@ -98,6 +98,43 @@ pub fn Model.has_symmetry(self, symmetry: Symmetry) -> Bool {
 
 pub fn Model.enforces(self, symmetry: Symmetry) -> Bool {
   @fits(symmetry) and @dots().all(dot => @matching(dot).has(@image(symmetry, dot)))
+}
+
+// Goes through the picture's symmetries, and keeps each that those kept so far wouldn't enforce.
+pub fn Model.find_symmetries(self) -> List<Symmetry> {
+  // No dot is on a mirror line or a turning center, so where one goes says where they all do.
+  dot = @dots()[0]
+  var kept = Model.blank(@width, @height), reached: List<Dot> = [dot]
+  for symmetry in @every_symmetry() {
+    if reached.has(@image(symmetry, dot)) or not @has_symmetry(symmetry) { continue }
+    kept.declared.push(symmetry)
+    reached = kept.matching(dot)
+  }
+
+  kept.declared
+}
+
+// These are in the order for finding, and some don't fit.
+pub fn Model.every_symmetry(self) -> List<Symmetry> {
+  var points: List<Point> = [:middle]
+  for Cell { x, y } in @cells() {
+    points.extend([:cell(x, y), :corner(x, y), :left_edge(x, y), :top_edge(x, y)])
+  }
+
+  var all = @cells().map(cell => Symmetry.shift(cell.x, cell.y))
+  for axis in Axis.all {
+    all.extend(points.map(point => Symmetry.mirror(axis, point)))
+  }
+
+  all.extend(points.map(point => Symmetry.quarter_turn(point)))
+  all.extend(points.map(point => Symmetry.half_turn(point)))
+  for axis in Axis.all {
+    for point in points {
+      for distance in 1..=2 * max(@width, @height) { all.push(:glide(axis, point, distance)) }
+    }
+  }
+
+  all
 }
 
 // Drops each declared symmetry that does or undoes what this one does.

@@ -17,9 +17,11 @@ test "a glide makes a trail of footprints, which stays when it's relaxed" {
 
   expect grid.rows() == trail
   expect grid.enforces(:shift(4, 0)) and not grid.enforces(:mirror(:horizontal, :middle))
+  expect grid.find_symmetries() == [:shift(4, 0), footprints]
 
   grid.relax(:glide(:horizontal, :middle, -2))
   expect grid.rows() == trail and grid.stored_count() == 16 and grid.declared == []
+  expect grid.find_symmetries() == [:shift(4, 0), footprints]
 }
 
 test "a cell on a glide line takes any value, unless wrapping brings it back turned" {

@@ -23,9 +23,9 @@ fn any_motif(edit rng: random.Rng) -> Motif {
   Motif { ink: if rng.below(2) == 0 { symmetric[rng.below(11)] } else { u8(rng.below(256)) } }
 }
 
-fn any_blank_model(edit rng: random.Rng) -> Model {
-  width = 1 + rng.below(6)
-  height = if rng.below(2) == 0 { width } else { 1 + rng.below(6) }
+fn any_blank_model(edit rng: random.Rng, longest_side: Int = 6) -> Model {
+  width = 1 + rng.below(longest_side)
+  height = if rng.below(2) == 0 { width } else { 1 + rng.below(longest_side) }
   var model = Model.blank(width, height)
   for _ in 0..rng.below(4) {
     symmetry = any_symmetry(edit rng)
@@ -120,6 +120,48 @@ test "generate takes and refuses the values that the model does" (seed: u64) {
   }
 
   expect_same(Grid<Motif>.generate(width, height, model.declared, cell => given[cell]), model)
+}
+
+// A pattern of a few motifs or of many, which may have a flaw. It declares nothing.
+fn any_pattern(edit rng: random.Rng) -> Model {
+  var model = any_blank_model(edit rng, longest_side: 8)
+  cells = model.cells()
+  motifs = List.filled_by(1 + rng.below(4), _ => any_motif(edit rng))
+  for _ in 0..rng.below(12) {
+    _ = model.write(cells[rng.below(cells.size)], motifs[rng.below(motifs.size)])
+  }
+
+  model.declared = []
+  if rng.below(4) == 0 {
+    _ = model.write(cells[rng.below(cells.size)], any_motif(edit rng))
+  }
+
+  model
+}
+
+test "finding gives the model's list, and then the grid enforces just what it has" (seed: u64) {
+  var rng = random.new(seed)
+  model = any_pattern(edit rng)
+  var grid = Grid<Motif>.from_rows(model.rows())
+  found = grid.find_symmetries()
+  expect found == model.find_symmetries()
+
+  for symmetry in found { grid.add(symmetry) }
+  expect grid.rows() == model.rows() and grid.find_symmetries() == found
+  expect model.every_symmetry().all(one => grid.enforces(one) == grid.has_symmetry(one))
+}
+
+test "finding gives the model's list for every small pattern of two plain values" {
+  (width, height) = each((1, 1), (6, 1), (1, 6), (2, 2), (4, 2), (2, 3), (3, 3))
+  for bits in 0..2.pow(width * height) {
+    var model = Model.blank(width, height)
+    for index, cell in model.cells() {
+      if ((bits >> index) & 1) == 1 { _ = model.write(cell, Motif { ink: 0xff }) }
+    }
+
+    numbers = model.rows().map(row => row.map(motif => motif.ink))
+    expect Grid<u8>.from_rows(numbers).find_symmetries() == model.find_symmetries()
+  }
 }
 
 // On a small grid, many of these are the same symmetry in other words, and many only nearly are.
