@@ -72,6 +72,8 @@ A refused call fails with a `Problem`. A grid has from 1 to 4,294,967,295 cells.
 
 Axes go vertical, horizontal, diagonal, antidiagonal. Points begin with the middle, and then go through the cells in reading order, taking each one's center, corner, left edge and top edge. A symmetry that moves and turns nothing is never listed, so the list may be empty. But a single row of numbers does list `mirror(horizontal, middle)`, which moves no cell and would turn an arrow.
 
+Its time grows roughly in step with the cells, whatever they show. A 1024 by 1024 grid of numbers or arrows takes from 0.05 to 0.6 s. It expands the grid while it works, and needs 3 more bytes for each cell.
+
 ## Values
 Integers of up to 64 bits, floats, Bool, Char and Text have no direction. `Arrow` (eight ways), `Vector` (two floats) and `Orientation` (how a motif is laid) turn. Any of them may be optional. For a type of your own, even one that's just an Int with a range, say how it turns:
 

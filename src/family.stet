@@ -39,8 +39,6 @@ pub fn Family.orientation(self) -> Orientation {
 // A family's members are in runs of one length, such as a run of glides for each point. This
 // returns how many runs there are, and their length.
 pub fn Family.extent(self, shape: Shape) -> (Int, Int) {
-  if @orientation().swaps_axes and shape.width != shape.height { return (0, 0) }
-
   match self {
     :shifts_across => (1, shape.width - 1)
     :shifts_down => (shape.height - 1, shape.width)
