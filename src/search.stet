@@ -4,7 +4,7 @@ import ./family { Family, turning_families }
 import ./orientation { Orientation, OrientationSet }
 import ./shape { Shape }
 import ./sieve { Sieve }
-import ./symmetry { Motion, Symmetry }
+import ./symmetry { Motion, Symmetry, suits }
 import ./turnable { Turnable }
 
 // Returns each of the picture's symmetries that doesn't follow from those before it.
@@ -34,7 +34,7 @@ fn has_any_with<T: Turnable>(orientation: Orientation, picture: [T], edit sieve:
   proved require picture.size == sieve.shape.cell_count()
 
   shape = sieve.shape
-  if orientation.swaps_axes and shape.width != shape.height { return false }
+  if not suits(orientation, shape) { return false }
   for down in 0..shape.height {
     for right in 0..shape.width {
       if sieve.passes(picture, Motion { shape, orientation, right, down }) { return true }

@@ -9,7 +9,7 @@
 
 import ./orientation { Orientation, OrientationSet }
 import ./shape { Cell, Shape }
-import ./symmetry { Motion }
+import ./symmetry { Motion, suits }
 import ./turnable { Turnable }
 
 // Think of the telltales as the holes in a stencil. Each motion is a way to lay the stencil on the
@@ -31,7 +31,7 @@ pub fn Sieve.new(shape: Shape) -> Sieve {
 
   var fitting = OrientationSet.empty()
   for orientation in Orientation.all {
-    if shape.width == shape.height or not orientation.swaps_axes { fitting.add(orientation) }
+    if suits(orientation, shape) { fitting.add(orientation) }
   }
 
   Sieve {
@@ -65,41 +65,49 @@ fn Sieve.learn<T: Turnable>(edit self, picture: [T], index: Int) {
   proved require picture.size == @shape.cell_count() and 0 <= index < picture.size
   claim @shape == old @shape
 
-  holes = (@telltales + [index]).map(telltale => @home.inverse().image(telltale))
-  hole = @home.inverse().image(index)
+  shape = @shape
+  back = @home.inverse()
+  hole = back.image(index)
   at_home = seen_through(picture, @home, hole)
-  var alike = Group.new(@home), unlike = Group.new(@home)
+  var alike = Pile.new(@home), unlike = Pile.new(@home)
   for slide, orientations in @placements {
+    invariant alike.latest.shape == shape and unlike.latest.shape == shape
+    invariant alike.count + unlike.count <= 8 * slide
+
     if orientations == OrientationSet.empty() { continue }
-    Cell { x: right, y: down } = @shape.cell_at(slide)
-    for orientation in Orientation.all {
-      if not orientations.has(orientation) { continue }
-      placement = Motion { shape: @shape, orientation, right, down }
-      edit group = if seen_through(picture, placement, hole) == at_home { alike } else { unlike }
-      group.add(placement)
+    Cell { x: right, y: down } = shape.cell_at(slide)
+    for done, orientation in Orientation.all {
+      invariant alike.latest.shape == shape and unlike.latest.shape == shape
+      invariant alike.count + unlike.count <= 8 * slide + done
+
+      if not orientations.has(orientation) or not suits(orientation, shape) { continue }
+      placement = Motion { shape, orientation, right, down }
+      is_alike = seen_through(picture, placement, hole) == at_home
+      if is_alike { alike.add(placement) } else { unlike.add(placement) }
     }
   }
 
   fewer = if alike.count <= unlike.count { alike } else { unlike }
+  @telltales.push(index)
+  @telltales = @telltales.map(telltale => fewer.latest.image(back.image(telltale)))
   @home = fewer.latest
-  @telltales = holes.map(one => @home.image(one))
   @placements = fewer.placements
 }
 
-type Group { placements: List<OrientationSet>, count: Int, latest: Motion }
+// Some placements, listed as a sieve's are, and the one that was added last.
+type Pile { placements: List<OrientationSet>, count: Size, latest: Motion }
+  claim @placements.size == @latest.shape.cell_count()
 
-fn Group.new(home: Motion) -> Group {
-  Group {
-    placements: List.filled(home.shape.cell_count(), OrientationSet.empty()),
-    count: 0,
-    latest: home,
-  }
+fn Pile.new(home: Motion) -> Pile {
+  placements = List.filled(home.shape.cell_count(), OrientationSet.empty())
+  Pile { placements, count: 0, latest: home }
 }
 
-fn Group.add(edit self, placement: Motion) {
-  @placements[placement.shape.index_of(Cell { x: placement.right, y: placement.down })].add(
-    placement.orientation
-  )
+fn Pile.add(edit self, placement: Motion) {
+  proved require placement.shape == @latest.shape and @count < 8 * @placements.size
+
+  slide = placement.shape.index_of(Cell { x: placement.right, y: placement.down })
+  @placements[slide].add(placement.orientation)
   @count += 1
   @latest = placement
 }

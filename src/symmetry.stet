@@ -83,6 +83,11 @@ pub fn fits(symmetry: Symmetry, shape: Shape) -> Bool {
   true
 }
 
+// Whether a shape has any motions with this orientation.
+pub fn suits(orientation: Orientation, shape: Shape) -> Bool {
+  shape.width == shape.height or not orientation.swaps_axes
+}
+
 // Whether two symmetries that fit a shape move its cells alike, or one undoes the other.
 pub fn is_same(a: Symmetry, b: Symmetry, shape: Shape) -> Bool {
   first = Motion.of(a, shape) catch _ { return false }
