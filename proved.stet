@@ -2,6 +2,7 @@
 // package's own types are, apart from those with floats. A type that turned the wrong way, or not
 // at all, could be lawful too, so it also says how each one turns.
 
+import ./symgrid { Grid }
 import ./src/orientation { Orientation, step_after }
 import ./src/turnable { Arrow, Turnable, Vector, is_lawful }
 
@@ -73,6 +74,26 @@ pub proof fn plain_types_have_no_direction() {
   claim never_turns<Int>() and never_turns<i8>() and never_turns<i16>() and never_turns<i32>()
   claim never_turns<u8>() and never_turns<u16>() and never_turns<u32>() and never_turns<u64>()
   claim never_turns<F32>() and never_turns<F64>()
+}
+
+// Everything that finding lists can be added, and that changes no visible value.
+pub fn add_all_found<T: Turnable>(edit grid: Grid<T>) {
+  claim if is_lawful<T>() { succeeds and grid.expanded() == (old grid).expanded() }
+
+  for symmetry in grid.find_symmetries() {
+    invariant if is_lawful<T>() { looks_the_same(grid, old grid) }
+
+    grid.add(symmetry)
+  }
+}
+
+pub proof fn finding_sees_only_visible_values<T: Turnable>(a: Grid<T>, b: Grid<T>) {
+  require a.width() == b.width(), a.height() == b.height(), identical(a.expanded(), b.expanded())
+  claim a.find_symmetries() == b.find_symmetries()
+}
+
+spec fn looks_the_same<T: Turnable>(a: Grid<T>, b: Grid<T>) -> Bool {
+  a.width() == b.width() and a.height() == b.height() and a.expanded() == b.expanded()
 }
 
 spec fn never_turns<T: Turnable>() -> Bool {

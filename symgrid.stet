@@ -10,7 +10,7 @@ part src/proofs/grid
 
 import ./src/layout as layouts { CellSet, Layout, are_related, imply, leads }
 import ./src/orientation as orientations
-import ./src/picture as pictures { keeps, keeps_all, lists_torn_cells, suit }
+import ./src/picture as pictures { has, has_all, keeps, keeps_all, lists_torn_cells, suit }
 import ./src/problem as problems
 import ./src/search
 import ./src/shape as shapes { Shape, is_allowed_size }
@@ -393,6 +393,8 @@ pub fn Grid.symmetries_among(self, candidates: [Symmetry]) -> List<Symmetry> {
 // Returns a short list from which every symmetry of the visible values follows, whatever is
 // declared. All of it can be added with no conflict. README.md gives its order.
 pub fn Grid.find_symmetries(self) -> List<Symmetry> {
+  claim has_all(@expanded(), @layout.shape, result)
+
   search.find_symmetries(@picture(), @layout.shape)
 }
 
@@ -501,14 +503,6 @@ spec fn joined<T: Turnable>(rows: [List<T>], shape: Shape) -> [T] {
   require shape_of(rows) == some(shape)
 
   range_list(0, shape.cell_count()).map(index => rows[index / shape.width][index % shape.width])
-}
-
-spec fn has<T: Turnable>(picture: [T], shape: Shape, symmetry: Symmetry) -> Bool {
-  Motion.of(symmetry, shape) returns motion and keeps(picture, motion)
-}
-
-spec fn has_all<T: Turnable>(picture: [T], shape: Shape, declared: [Symmetry]) -> Bool {
-  every symmetry in declared { has(picture, shape, symmetry) }
 }
 
 spec fn all_fit(declared: [Symmetry], shape: Shape) -> Bool {

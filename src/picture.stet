@@ -5,7 +5,8 @@ part proofs/picture
 
 import ./layout { Layout, Place, Route, agree, end_of, imply, is_route, leads, turn_of }
 import ./orientation { Orientation, OrientationSet }
-import ./symmetry { Motion, inverse_is_mutual, inverse_undoes }
+import ./shape { Shape }
+import ./symmetry { Motion, Symmetry, inverse_is_mutual, inverse_undoes }
 import ./problem { Conflict }
 import ./turnable { Turnable, equality_is_exact, is_fixed_by, is_lawful, turns_compose }
 
@@ -112,6 +113,14 @@ pub spec fn keeps<T: Turnable>(picture: [T], motion: Motion) -> Bool {
 
 pub spec fn keeps_all<T: Turnable>(picture: [T], motions: [Motion]) -> Bool {
   every motion in motions { keeps(picture, motion) }
+}
+
+pub spec fn has<T: Turnable>(picture: [T], shape: Shape, symmetry: Symmetry) -> Bool {
+  Motion.of(symmetry, shape) returns motion and keeps(picture, motion)
+}
+
+pub spec fn has_all<T: Turnable>(picture: [T], shape: Shape, declared: [Symmetry]) -> Bool {
+  every symmetry in declared { has(picture, shape, symmetry) }
 }
 
 // The picture has the layout's symmetries at each cell of one set.

@@ -8,6 +8,7 @@
 // The telltales only save time. An answer never depends on which cells they are.
 
 import ./orientation { Orientation, OrientationSet }
+import ./picture { keeps, keeps_at }
 import ./shape { Cell, Shape }
 import ./symmetry { Motion, suits }
 import ./turnable { Turnable }
@@ -45,7 +46,7 @@ pub fn Sieve.new(shape: Shape) -> Sieve {
 // Whether the picture has the symmetry.
 pub fn Sieve.passes<T: Turnable>(edit self, picture: [T], motion: Motion) -> Bool {
   proved require motion.shape == @shape and picture.size == @shape.cell_count()
-  claim @shape == old @shape
+  claim @shape == old @shape and result == keeps(picture, motion)
 
   if @telltales.any(index => is_broken_at(picture, motion, index)) { return false }
   for index in 0..picture.size {
@@ -121,6 +122,7 @@ fn seen_through<T: Turnable>(picture: [T], placement: Motion, hole: Int) -> T {
 
 fn is_broken_at<T: Turnable>(picture: [T], motion: Motion, index: Int) -> Bool {
   proved require picture.size == motion.shape.cell_count() and 0 <= index < picture.size
+  claim result != keeps_at(picture, motion, index)
 
   picture[motion.image(index)] != picture[index].turned(motion.orientation)
 }
