@@ -102,6 +102,7 @@ To turn a step or an offset, `orientation.apply(x, y)` returns where it points a
 - Every call ends, and none panics, apart from `Orientation.apply` beyond the limit above. Some indexes are still checked at run time, but those checks are proved to pass. This leaves out running out of memory, and your own code: a `turned`, or the closure for `generate`.
 - The sizes and symmetries that fit are just those described above. A symmetry takes each cell where geometry says, and turns its value by the matching orientation.
 - Two cells share a stored value exactly when the declared symmetries lead from one to the other. `matching_cells` lists those cells and `representatives` the first of each set, both in reading order, and `stored_count` counts the sets.
+- `enforces` is true exactly when the symmetry fits, and the declared ones lead from each cell to its image, turned the same way.
 - A `set`, `add` or `relax` that's refused changes nothing.
 - A declared symmetry can always be relaxed, and `relax` fails only with `:not_declared`.
 - `conflicts` fails exactly when the symmetry doesn't fit, with `:does_not_fit` and the reason.
@@ -127,7 +128,7 @@ Random writes, additions and relaxations are compared with a model that uses onl
 - The last group of rules above for floats and `Vector`, and in one example for a value that holds a Set.
 - That a NaN is refused.
 - The order of conflicts and of their cells, and that no cell is listed twice.
-- Which wordings `relax` takes as the same, and that `enforces` misses no symmetry.
+- Which wordings `relax` takes as the same.
 - That `generate` asks once for each set, and names the first cell that it refuses.
 - Which problem a grid that isn't made fails with, apart from an import's conflicts and `generate`'s, and each problem's message.
 - `usual_candidates`, and that each arrow's name matches its direction.

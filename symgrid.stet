@@ -358,7 +358,8 @@ pub fn Grid.relax(edit self, symmetry: Symmetry) fails Problem {
 // Two mirrors at right angles enforce a half turn, for example, even after that's been relaxed.
 pub fn Grid.enforces(self, symmetry: Symmetry) -> Bool {
   // Writes don't change the layout, so they can't change the answer or break the symmetry.
-  claim result == (Motion.of(symmetry, @layout.shape) returns found and @layout.enforces(found))
+  claim result
+    == (Motion.of(symmetry, @layout.shape) returns found and imply(@layout.motions, found))
   claim if result and is_lawful<T>() { has(@expanded(), @layout.shape, symmetry) }
 
   motion = Motion.of(symmetry, @layout.shape) catch _ { return false }

@@ -135,7 +135,11 @@ pub fn Layout.cells_with(self, index: Int) -> List<Int> {
 // Whether every grid with this layout has the symmetry, whatever its values are.
 pub fn Layout.enforces(self, motion: Motion) -> Bool {
   require motion.shape == @shape
-  claim if result { imply(@motions, motion) }
+  claim result == imply(@motions, motion)
+
+  proof if imply(@motions, motion) {
+    route_agrees_with_places(self, motion.target(0), motion.orientation)
+  }
 
   is_implied(motion, @motions, @places, @sets[@places[0].set].fixed_by)
 }
@@ -182,6 +186,7 @@ fn is_implied(
   proved require places.size == motion.shape.cell_count() and are_reversible(motions, motion.shape)
   proved require has_first_set(places, motions, fixed_by)
   claim if result { imply(motions, motion) }
+  claim if shows_turned(places, fixed_by, motion.target(0), motion.orientation) { result }
 
   to = places[motion.image(0)]
   difference = motion.orientation.then(to.orientation.inverse())
@@ -363,6 +368,18 @@ spec fn has_first_set(places: [Place], motions: [Motion], fixed_by: OrientationS
   leads_back(motions, 0, fixed_by) and every index, place in places {
     place.set != places[0].set or leads(motions, 0, index, place.orientation)
   }
+}
+
+// The cell is in the top left cell's set, and has to show that cell's value turned this way.
+spec fn shows_turned(
+  places: [Place],
+  fixed_by: OrientationSet,
+  index: Int,
+  turn: Orientation,
+) -> Bool {
+  0 <= index < places.size
+    and places[index].set == places[0].set
+    and is_generated(turn.then(places[index].orientation.inverse()), fixed_by)
 }
 
 // The only change is that some cells that had no set are now in this one.

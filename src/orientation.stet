@@ -1,5 +1,7 @@
 // The eight ways to turn or flip a square.
 
+part proofs/orientation
+
 // An orientation first swaps x and y if it says so, and then negates the ones that it flips. Since
 // y grows downward, a quarter turn is clockwise. A mirror is named after its line, and the diagonal
 // runs down and to the right.
@@ -77,25 +79,58 @@ pub fn OrientationSet.add(edit self, orientation: Orientation) {
 
 // Whether some sequence of the set's orientations, which may be empty, has the effect of this one.
 pub fn OrientationSet.generates(self, wanted: Orientation) -> Bool {
-  claim if result { is_generated(wanted, self) }
+  claim result == is_generated(wanted, self)
 
   if wanted is :unchanged or @has(wanted) { return true }
 
-  // Among a square's orientations, four steps reach all that any number of steps can.
+  // Each pass but the last reaches another orientation, so eight passes are enough.
   var reached = OrientationSet { bits: bit_of(:unchanged) }
-  for _ in 0..4 {
-    invariant every one: Orientation { not reached.has(one) or is_generated(one, self) }
+  for pass in 0..8 {
+    invariant reached.has(:unchanged) and pass < size_of(reached)
+    invariant are_generated(reached, self)
 
-    for from in Orientation.all {
-      invariant every one: Orientation { not reached.has(one) or is_generated(one, self) }
+    further = reached.stepped_by(self)
+    if further == reached { break }
+    proof larger_set_has_more(reached, further)
+    reached = further
+  }
 
-      for step in Orientation.all {
-        if reached.has(from) and @has(step) { reached.add(from.then(step)) }
+  proof closed_set_has_all_generated(reached, self, wanted)
+  reached.has(wanted)
+}
+
+// Returns these orientations, and each of them followed by one of the steps.
+fn OrientationSet.stepped_by(self, steps: OrientationSet) -> OrientationSet {
+  claim every one: Orientation { not @has(one) or result.has(one) }
+  claim every from: Orientation { not @has(from) or has_steps_from(result, from, steps) }
+  claim if are_generated(self, steps) { are_generated(result, steps) }
+
+  var further = self
+  for done, from in Orientation.all {
+    invariant every one: Orientation { not @has(one) or further.has(one) }
+    invariant every one in Orientation.all[..done] {
+      not @has(one) or has_steps_from(further, one, steps)
+    }
+
+    invariant if are_generated(self, steps) { are_generated(further, steps) }
+
+    for taken, step in Orientation.all {
+      invariant every one: Orientation { not @has(one) or further.has(one) }
+      invariant every one in Orientation.all[..done] {
+        not @has(one) or has_steps_from(further, one, steps)
       }
+
+      invariant every one in Orientation.all[..taken] {
+        not (@has(from) and steps.has(one)) or further.has(from.then(one))
+      }
+
+      invariant if are_generated(self, steps) { are_generated(further, steps) }
+
+      if @has(from) and steps.has(step) { further.add(from.then(step)) }
     }
   }
 
-  reached.has(wanted)
+  further
 }
 
 fn bit_of(orientation: Orientation) -> u8 { u8(1) << Int(orientation) }
@@ -127,4 +162,12 @@ pub spec fn encloses(group: Group, set: OrientationSet) -> Bool {
 
 pub spec fn is_generated(wanted: Orientation, set: OrientationSet) -> Bool {
   every group: Group { not encloses(group, set) or group.members.has(wanted) }
+}
+
+spec fn are_generated(orientations: OrientationSet, set: OrientationSet) -> Bool {
+  every one: Orientation { not orientations.has(one) or is_generated(one, set) }
+}
+
+spec fn has_steps_from(reached: OrientationSet, from: Orientation, steps: OrientationSet) -> Bool {
+  every step: Orientation { not steps.has(step) or reached.has(from.then(step)) }
 }

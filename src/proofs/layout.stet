@@ -321,3 +321,53 @@ proof fn routes_join(
   routes_meet(motions, shape, to, middle, to, :unchanged, second)
   routes_meet(motions, shape, from, to, middle, first, second.inverse())
 }
+
+// The layout has taken every route from the top left cell into account.
+proof fn route_agrees_with_places(layout: Layout, to: Int, turn: Orientation) {
+  spec fixed_by = layout.sets[layout.places[0].set].fixed_by
+
+  require leads(layout.motions, 0, to, turn)
+
+  claim shows_turned(layout.places, fixed_by, to, turn)
+
+  prove every route: Route {
+    if is_route(layout.motions, route.steps, 0, to, turn) {
+      shows_turned(layout.places, fixed_by, to, turn)
+    }
+  } by {
+    steps_agree_with_places(layout, route.steps)
+  }
+}
+
+proof fn steps_agree_with_places(layout: Layout, steps: [Motion]) {
+  spec fixed_by = layout.sets[layout.places[0].set].fixed_by
+
+  require every step in steps { layout.motions.has(step) }
+
+  claim shows_turned(layout.places, fixed_by, end_of(steps, 0), turn_of(steps))
+
+  if steps.last() is some(last) {
+    earlier = steps[..steps.size - 1]
+    steps_agree_with_places(layout, earlier)
+    (from, to) = (layout.places[end_of(earlier, 0)], layout.places[end_of(steps, 0)])
+    prove agree(from, last.orientation, to, fixed_by)
+    differences_add_up(turn_of(earlier), from, last.orientation, to, fixed_by)
+  }
+}
+
+proof fn differences_add_up(
+  turn: Orientation,
+  from: Place,
+  step: Orientation,
+  to: Place,
+  fixed_by: OrientationSet,
+) {
+  spec before = turn.then(from.orientation.inverse())
+  spec after = turn.then(step).then(to.orientation.inverse())
+
+  require is_generated(before, fixed_by), agree(from, step, to, fixed_by)
+
+  claim is_generated(after, fixed_by)
+
+  prove after == before.then(from.orientation.then(step).then(to.orientation.inverse()))
+}
