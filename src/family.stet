@@ -1,9 +1,11 @@
 // The order in which a grid's symmetries are searched. A family is a stretch of that order whose
 // members all turn values the same way, so any two of them differ by a shift.
 
+part proofs/family
+
 import ./orientation { Orientation }
-import ./shape { Cell, Shape }
-import ./symmetry { Axis, Point, Symmetry }
+import ./shape { Cell, Shape, max_cells }
+import ./symmetry { Axis, Motion, Point, Symmetry }
 
 pub type Family =
   | shifts_across
@@ -90,5 +92,16 @@ fn point_at(cells: Shape, number: Int) -> Point {
     1 => :corner(x, y)
     2 => :left_edge(x, y)
     else => :top_edge(x, y)
+  }
+}
+
+// One of the family's members is a wording of the motion.
+pub spec fn Family.includes(self, motion: Motion) -> Bool {
+  opaque
+
+  any run in 0..@extent(motion.shape).0 {
+    any step in 0..@extent(motion.shape).1 {
+      Motion.of(@member(motion.shape, run, step), motion.shape) returns worded and worded == motion
+    }
   }
 }
