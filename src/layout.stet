@@ -5,7 +5,8 @@ part proofs/layout
 import ./orientation { Group, Orientation, OrientationSet, encloses, is_generated }
 import ./shape { Cell, Shape, max_cells }
 import ./symmetry {
-  Motion, gap, gap_turns_compose, inverse_is_mutual, inverse_undoes, motion_turns_gap, turned_gap,
+  Motion, gap, gap_turns_compose, inverse_is_mutual, inverse_undoes, like_motions_differ_by_shift,
+  motion_to, motion_turns_gap, shift_between, turned_gap,
 }
 
 // A cell shows its set's value, turned by its orientation.

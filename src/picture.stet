@@ -6,7 +6,9 @@ part proofs/picture
 import ./layout { Layout, Place, Route, agree, end_of, imply, is_route, leads, turn_of }
 import ./orientation { Orientation, OrientationSet }
 import ./shape { Shape }
-import ./symmetry { Motion, Symmetry, inverse_is_mutual, inverse_undoes }
+import ./symmetry {
+  Motion, Symmetry, inverse_is_mutual, inverse_undoes, like_motions_differ_by_shift, shift_between,
+}
 import ./problem { Conflict }
 import ./turnable { Turnable, equality_is_exact, is_fixed_by, is_lawful, turns_compose }
 

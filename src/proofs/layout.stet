@@ -371,3 +371,107 @@ proof fn differences_add_up(
 
   prove after == before.then(from.orientation.then(step).then(to.orientation.inverse()))
 }
+
+pub proof fn imply_by_shift(motions: [Motion], first: Motion, second: Motion) {
+  require first.shape == second.shape, first.orientation == second.orientation
+  require are_reversible(motions, first.shape)
+  require imply(motions, first), imply(motions, shift_between(first, second))
+  claim imply(motions, second)
+
+  like_motions_differ_by_shift(first, second, 0)
+  imply_in_turn(motions, first, shift_between(first, second), second)
+}
+
+proof fn imply_in_turn(motions: [Motion], first: Motion, second: Motion, both: Motion) {
+  spec shape = both.shape
+
+  require first.shape == shape, second.shape == shape, are_reversible(motions, shape)
+  require imply(motions, first), imply(motions, second)
+  require both.target(0) == second.target(first.target(0))
+  require both.orientation == first.orientation.then(second.orientation)
+
+  claim imply(motions, both)
+
+  middle = first.target(0)
+  routes_join(motions, shape, 0, middle, both.target(0), first.orientation, second.orientation)
+  prove every index in 0..shape.cell_count() {
+    leads(motions, index, both.target(index), both.orientation)
+  } by {
+    leads_alike(motions, both, index)
+  }
+}
+
+pub proof fn standing_still_is_implied(motions: [Motion], motion: Motion) {
+  require motion.orientation is :unchanged, motion.right == 0, motion.down == 0
+  claim imply(motions, motion)
+
+  prove every index in 0..motion.shape.cell_count() {
+    leads(motions, index, motion.target(index), motion.orientation)
+  } by {
+    prove motion.target(index) == index
+    leads_nowhere(motions, index)
+  }
+}
+
+// The ways in which implied motions turn values make a group.
+pub proof fn generated_turn_is_implied(
+  motions: [Motion],
+  shape: Shape,
+  turns: OrientationSet,
+  turn: Orientation,
+) {
+  require are_reversible(motions, shape), is_generated(turn, turns)
+  require every one: Orientation { not turns.has(one) or can_turn(motions, shape, one) }
+  claim can_turn(motions, shape, turn)
+
+  still = Motion { shape, orientation: :unchanged, right: 0, down: 0 }
+  standing_still_is_implied(motions, still)
+  implied_motion_can_turn(motions, still)
+  group = Group { members: Orientation.all.filter(one => can_turn(motions, shape, one)) }
+  prove every one: Orientation { group.members.has(one) == can_turn(motions, shape, one) }
+  prove every first in group.members {
+    every second in group.members { group.members.has(first.then(second)) }
+  } by {
+    can_turn_twice(motions, shape, first, second)
+  }
+
+  prove encloses(group, turns)
+}
+
+proof fn can_turn_twice(motions: [Motion], shape: Shape, a: Orientation, b: Orientation) {
+  require are_reversible(motions, shape), can_turn(motions, shape, a), can_turn(motions, shape, b)
+  claim can_turn(motions, shape, a.then(b))
+
+  prove every first: Motion {
+    every second: Motion {
+      if is_implied_turn(motions, shape, a, first) and is_implied_turn(motions, shape, b, second) {
+        can_turn(motions, shape, a.then(b))
+      }
+    }
+  } by {
+    both = motion_to(shape, second.target(first.target(0)), a.then(b))
+    imply_in_turn(motions, first, second, both)
+    implied_motion_can_turn(motions, both)
+  }
+}
+
+pub proof fn implied_motion_can_turn(motions: [Motion], motion: Motion) {
+  require imply(motions, motion)
+  claim can_turn(motions, motion.shape, motion.orientation)
+}
+
+// The motions imply one that turns values this way.
+pub spec fn can_turn(motions: [Motion], shape: Shape, turn: Orientation) -> Bool {
+  opaque
+
+  any motion: Motion { is_implied_turn(motions, shape, turn, motion) }
+}
+
+pub spec fn is_implied_turn(
+  motions: [Motion],
+  shape: Shape,
+  turn: Orientation,
+  motion: Motion,
+) -> Bool {
+  motion.shape == shape and motion.orientation == turn and imply(motions, motion)
+}

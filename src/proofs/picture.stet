@@ -185,3 +185,22 @@ pub proof fn shown_value_is_unchanged<T: Turnable>(
   shown_set_is_whole(value, picture, layout, place.set)
   value_is_carried(picture, layout, index, index, turn)
 }
+
+pub proof fn keeps_shift_between<T: Turnable>(picture: [T], first: Motion, second: Motion) {
+  require is_lawful<T>(), picture.size == first.shape.cell_count()
+  require first.shape == second.shape, first.orientation == second.orientation
+  require keeps(picture, first), keeps(picture, second)
+  claim keeps(picture, shift_between(first, second))
+
+  prove every index in 0..picture.size {
+    keeps_at(picture, shift_between(first, second), index)
+  } by {
+    source = first.inverse().target(index)
+    inverse_undoes(first.inverse(), index)
+    inverse_is_mutual(first)
+    like_motions_differ_by_shift(first, second, source)
+    prove keeps_at(picture, first, source) and keeps_at(picture, second, source)
+    turns_compose(picture[index], :unchanged, :unchanged)
+    equality_is_exact<T>()
+  }
+}

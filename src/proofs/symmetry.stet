@@ -202,3 +202,46 @@ pub proof fn gap_turns_compose(
   claim turned_gap(shape, turned_gap(shape, before, first), second)
     == turned_gap(shape, before, first.then(second))
 }
+
+// The shift that does the rest of what the second motion does, after the first.
+pub spec fn shift_between(first: Motion, second: Motion) -> Motion {
+  require first.shape == second.shape
+
+  shape = first.shape
+  Motion {
+    shape,
+    orientation: :unchanged,
+    right: forward(second.right - first.right, shape.width),
+    down: forward(second.down - first.down, shape.height),
+  }
+}
+
+pub proof fn like_motions_differ_by_shift(first: Motion, second: Motion, index: Int) {
+  require first.shape == second.shape, first.orientation == second.orientation
+  require 0 <= index < first.shape.cell_count()
+  claim shift_between(first, second).target(first.target(index)) == second.target(index)
+
+  cell = first.shape.cell_at(index)
+  prove first.shape.cell_at(first.target(index)) == first.moved(cell)
+  prove shift_between(first, second).moved(first.moved(cell)) == second.moved(cell)
+}
+
+// The motion that takes the top left cell to this one, turned this way.
+pub spec fn motion_to(shape: Shape, index: Int, orientation: Orientation) -> Motion {
+  opaque
+
+  require 0 <= index < shape.cell_count(), suits(orientation, shape)
+  claim result.shape == shape and result.orientation == orientation and result.target(0) == index
+
+  Cell { x, y } = shape.cell_at(index)
+  Motion {
+    shape,
+    orientation,
+    right: if orientation.flips_x { along_axis(x, false, 1 % shape.width, shape.width) } else { x },
+    down: if orientation.flips_y {
+      along_axis(y, false, 1 % shape.height, shape.height)
+    } else {
+      y
+    },
+  }
+}
