@@ -18,7 +18,7 @@ fn main() {
   // Import a full grid, and keep the symmetries that it turns out to have.
   var tiles = Grid<Int>.from_rows([[1, 2, 1, 2], [3, 4, 3, 4]])
   for symmetry in tiles.find_symmetries() { tiles.add(symmetry) }
-  Console.print("{tiles.declared}")  // [shift(2, 0)]
+  Console.print("{tiles.declared}")  // [shift(2, 0), mirror(vertical, cell(0, 0)), …]
 
   tiles.relax(:shift(2, 0))
   tiles.set(0, 0, 9)
@@ -106,6 +106,7 @@ To turn a step or an offset, `orientation.apply(x, y)` returns where it points a
 - A `set`, `add` or `relax` that's refused changes nothing.
 - A declared symmetry can always be relaxed, and `relax` fails only with `:not_declared`.
 - `conflicts` fails exactly when the symmetry doesn't fit, with `:does_not_fit` and the reason.
+- `find_symmetries` lists only symmetries that the grid has. It gives the same list for any two grids of one size that show exactly the same values.
 - `turns_consistently` is true exactly when the value keeps both rules for turning.
 
 **For the built-in values:**
@@ -121,13 +122,15 @@ To turn a step or an offset, `orientation.apply(x, y)` returns where it points a
 - If `generate` succeeds, the first cell of each set shows the closure's value for it. Given an allowed size and symmetries that fit, it fails only with `:value_not_symmetric`, naming a set's first cell whose value doesn't suit it. That's proved for closures with no effects.
 - Relaxing changes no visible value.
 - `add` succeeds exactly when `has_symmetry` is true, and changes no visible value. It fails with `:does_not_fit` for a symmetry that doesn't fit, and otherwise only with conflicts.
+- Everything that `find_symmetries` lists can be added, with no conflict and no change to a visible value. `enforces` and `has_symmetry` then agree on every symmetry, so none is missed.
 - The conflicts from `add`, `conflicts` or an import have one entry for each set in which the symmetries are broken, with just that set's cells.
 
 ## What's only tested
-Random writes, additions and relaxations are compared with a model that uses only points and plain geometry. That and the examples in the tests cover the rest:
+Random writes, additions, relaxations and findings are compared with a model that uses only points and plain geometry. That and the examples in the tests cover the rest:
 - The last group of rules above for floats and `Vector`, and in one example for a value that holds a Set.
 - That a NaN is refused.
 - The order of conflicts and of their cells, and that no cell is listed twice.
+- That `find_symmetries` keeps to the order and the wordings above, and lists nothing that follows from earlier entries. Its speed is tested on ten large patterns.
 - Which wordings `relax` takes as the same.
 - That `generate` asks once for each set, and names the first cell that it refuses.
 - Which problem a grid that isn't made fails with, apart from an import's conflicts and `generate`'s, and each problem's message.

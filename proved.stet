@@ -2,7 +2,7 @@
 // package's own types are, apart from those with floats. A type that turned the wrong way, or not
 // at all, could be lawful too, so it also says how each one turns.
 
-import ./symgrid { Grid }
+import ./symgrid { Grid, Symmetry }
 import ./src/orientation { Orientation, step_after }
 import ./src/turnable { Arrow, Turnable, Vector, is_lawful }
 
@@ -76,12 +76,18 @@ pub proof fn plain_types_have_no_direction() {
   claim never_turns<F32>() and never_turns<F64>()
 }
 
-// Everything that finding lists can be added, and that changes no visible value.
+// Everything that finding lists can be added, and that changes no visible value. The grid then
+// enforces exactly the symmetries that it has.
 pub fn add_all_found<T: Turnable>(edit grid: Grid<T>) {
   claim if is_lawful<T>() { succeeds and grid.expanded() == (old grid).expanded() }
+  claim if is_lawful<T>() {
+    every symmetry: Symmetry { grid.enforces(symmetry) == grid.has_symmetry(symmetry) }
+  }
 
-  for symmetry in grid.find_symmetries() {
+  found = grid.find_symmetries()
+  for done, symmetry in found {
     invariant if is_lawful<T>() { looks_the_same(grid, old grid) }
+    invariant every added in found[..done] { grid.declared.has(added) }
 
     grid.add(symmetry)
   }

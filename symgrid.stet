@@ -396,6 +396,15 @@ pub fn Grid.symmetries_among(self, candidates: [Symmetry]) -> List<Symmetry> {
 pub fn Grid.find_symmetries(self) -> List<Symmetry> {
   claim has_all(@expanded(), @layout.shape, result)
 
+  // A grid that shows the same values and declares them all enforces just the symmetries it has.
+  claim every other: Grid<T> {
+    if is_lawful<T>() and shows_and_declares(other, self, result) {
+      enforces_just_what_it_has(other)
+    }
+  } by {
+    nothing_found_is_missed(other, self, result)
+  }
+
   search.find_symmetries(@picture(), @layout.shape)
 }
 
@@ -487,6 +496,16 @@ fn check_value<T: Turnable>(stored: T, set: CellSet, cell: Cell) fails Problem {
 // What every cell shows, in reading order.
 pub spec fn Grid.expanded(self) -> [T] {
   @layout.places.map(place => @values[place.set].turned(place.orientation))
+}
+
+spec fn enforces_just_what_it_has<T: Turnable>(grid: Grid<T>) -> Bool {
+  every symmetry: Symmetry { grid.enforces(symmetry) == grid.has_symmetry(symmetry) }
+}
+
+spec fn shows_and_declares<T: Turnable>(grid: Grid<T>, shown: Grid<T>, found: [Symmetry]) -> Bool {
+  grid.layout.shape == shown.layout.shape
+    and grid.expanded() == shown.expanded()
+    and every symmetry in found { grid.declared.has(symmetry) }
 }
 
 // Rows have a shape if they make a rectangle of an allowed size.

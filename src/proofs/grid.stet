@@ -69,3 +69,14 @@ proof fn enforced_motion_is_kept<T: Turnable>(grid: Grid<T>, motion: Motion) {
   pictures.shown_picture_is_symmetric(grid.values, grid.layout.value, grid.expanded())
   pictures.implied_motion_is_kept(grid.expanded(), grid.layout.value, motion)
 }
+
+proof fn nothing_found_is_missed<T: Turnable>(grid: Grid<T>, shown: Grid<T>, found: [Symmetry]) {
+  require is_lawful<T>(), shows_and_declares(grid, shown, found)
+  require search.misses_nothing(found, shown.expanded(), shown.layout.shape)
+  claim enforces_just_what_it_has(grid)
+
+  turnable.equality_is_exact<T>()
+  prove identical(grid.expanded(), shown.expanded())
+  pictures.shown_picture_is_symmetric(grid.values, grid.layout.value, grid.expanded())
+  prove search.fits_found(grid.layout.value, shown.expanded(), found)
+}
