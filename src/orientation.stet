@@ -107,15 +107,7 @@ fn OrientationSet.stepped_by(self, steps: OrientationSet) -> OrientationSet {
 
   var further = self
   for done, from in Orientation.all {
-    invariant every one: Orientation { not @has(one) or further.has(one) }
-    invariant every one in Orientation.all[..done] {
-      not @has(one) or has_steps_from(further, one, steps)
-    }
-
-    invariant if are_generated(self, steps) { are_generated(further, steps) }
-
     for taken, step in Orientation.all {
-      invariant every one: Orientation { not @has(one) or further.has(one) }
       invariant every one in Orientation.all[..done] {
         not @has(one) or has_steps_from(further, one, steps)
       }

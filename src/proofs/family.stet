@@ -11,6 +11,8 @@ pub proof fn some_family_includes(motion: Motion) {
 
   if motion.orientation is :quarter_turn { quarter_turn_is_included(motion) }
   if motion.orientation is :half_turn { half_turn_is_included(motion) }
+
+  // A reflection is a mirror or a glide along its own axis.
   if motion.orientation is :vertical_mirror { reflection_is_included(:vertical, motion) }
   if motion.orientation is :horizontal_mirror { reflection_is_included(:horizontal, motion) }
   if motion.orientation is :diagonal_mirror { reflection_is_included(:diagonal, motion) }
@@ -42,6 +44,8 @@ proof fn reflection_is_included(axis: Axis, motion: Motion) {
   border = border_across(axis, motion.shape)
   (x, y, distance) = line_of(axis, motion)
   line_is_right(axis, motion)
+
+  // The search comes to that point, since it's on the border.
   point_is_numbered(border, x, y)
   if distance == 0 {
     is_included(:mirrors(axis), motion, number_of(border, x, y), 0)

@@ -75,8 +75,6 @@ proof fn nothing_found_is_missed<T: Turnable>(grid: Grid<T>, shown: Grid<T>, fou
   require search.misses_nothing(found, shown.expanded(), shown.layout.shape)
   claim enforces_just_what_it_has(grid)
 
-  turnable.equality_is_exact<T>()
-  prove identical(grid.expanded(), shown.expanded())
   pictures.shown_picture_is_symmetric(grid.values, grid.layout.value, grid.expanded())
   prove search.fits_found(grid.layout.value, shown.expanded(), found)
 }

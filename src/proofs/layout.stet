@@ -350,7 +350,6 @@ proof fn steps_agree_with_places(layout: Layout, steps: [Motion]) {
     earlier = steps[..steps.size - 1]
     steps_agree_with_places(layout, earlier)
     (from, to) = (layout.places[end_of(earlier, 0)], layout.places[end_of(steps, 0)])
-    prove agree(from, last.orientation, to, fixed_by)
     differences_add_up(turn_of(earlier), from, last.orientation, to, fixed_by)
   }
 }
@@ -408,7 +407,6 @@ pub proof fn standing_still_is_implied(motions: [Motion], motion: Motion) {
   prove every index in 0..motion.shape.cell_count() {
     leads(motions, index, motion.target(index), motion.orientation)
   } by {
-    prove motion.target(index) == index
     leads_nowhere(motions, index)
   }
 }
@@ -426,7 +424,6 @@ pub proof fn generated_turn_is_implied(
 
   still = Motion { shape, orientation: :unchanged, right: 0, down: 0 }
   standing_still_is_implied(motions, still)
-  implied_motion_can_turn(motions, still)
   group = Group { members: Orientation.all.filter(one => can_turn(motions, shape, one)) }
   prove every one: Orientation { group.members.has(one) == can_turn(motions, shape, one) }
   prove every first in group.members {
@@ -451,13 +448,7 @@ proof fn can_turn_twice(motions: [Motion], shape: Shape, a: Orientation, b: Orie
   } by {
     both = motion_to(shape, second.target(first.target(0)), a.then(b))
     imply_in_turn(motions, first, second, both)
-    implied_motion_can_turn(motions, both)
   }
-}
-
-pub proof fn implied_motion_can_turn(motions: [Motion], motion: Motion) {
-  require imply(motions, motion)
-  claim can_turn(motions, motion.shape, motion.orientation)
 }
 
 // The motions imply one that turns values this way.

@@ -200,7 +200,5 @@ pub proof fn keeps_shift_between<T: Turnable>(picture: [T], first: Motion, secon
     inverse_is_mutual(first)
     like_motions_differ_by_shift(first, second, source)
     prove keeps_at(picture, first, source) and keeps_at(picture, second, source)
-    turns_compose(picture[index], :unchanged, :unchanged)
-    equality_is_exact<T>()
   }
 }

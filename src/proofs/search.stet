@@ -130,14 +130,7 @@ proof fn nothing_is_missed<T: Turnable>(
 
   // Some implied motion turns values as this one does.
   turn_is_generated(picture, shape, turns, motion)
-  prove every turn: Orientation {
-    not turns.has(turn) or can_turn(layout.motions, shape, turn)
-  } by {
-    if found.first_where(one => orientation_of(one) == turn) is some(one)
-        and Motion.of(one, shape) returns listed {
-      layouts.implied_motion_can_turn(layout.motions, listed)
-    }
-  }
+  prove every turn: Orientation { not turns.has(turn) or can_turn(layout.motions, shape, turn) }
 
   layouts.generated_turn_is_implied(layout.motions, shape, turns, motion.orientation)
 

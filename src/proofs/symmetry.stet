@@ -9,7 +9,6 @@ pub proof fn motion_follows_geometry(symmetry: Symmetry, shape: Shape, cell: Cel
   }
 
   still = (0, 0)
-  slide_is_reduced(:vertical, 0, shape)
   if symmetry is :mirror(axis, point) {
     turns_about(point, axis.reflection, shape, cell, still, still)
   }
@@ -21,7 +20,6 @@ pub proof fn motion_follows_geometry(symmetry: Symmetry, shape: Shape, cell: Cel
 
   if symmetry is :glide(axis, point, distance) {
     further = half_cells_along(axis, distance, shape)
-    slide_is_reduced(axis, distance, shape)
     turns_about(point, axis.reflection, shape, cell, further, exact_slide(axis, distance))
   }
 
@@ -44,13 +42,6 @@ spec fn exact_slide(axis: Axis, distance: Int) -> (Int, Int) {
     :diagonal => (distance, distance)
     :antidiagonal => (distance, -distance)
   }
-}
-
-proof fn slide_is_reduced(axis: Axis, distance: Int, shape: Shape) {
-  spec slide = exact_slide(axis, distance)
-  spec further = half_cells_along(axis, distance, shape)
-  claim is_whole_laps(slide.0 - further.0, shape.width)
-  claim is_whole_laps(slide.1 - further.1, shape.height)
 }
 
 proof fn turns_about(
@@ -93,6 +84,8 @@ proof fn turns_about(
     // This is where the pivot slides to.
     end = (pivot.0 + slide.0, pivot.1 + slide.1)
     near_end = (near.0 + further.0, near.1 + further.1)
+
+    // Both ways of working that out differ by whole laps, across and down.
     laps_add(pivot.0 - shape.width - near.0, slide.0 - further.0, shape.width)
     laps_add(pivot.1 - shape.height - near.1, slide.1 - further.1, shape.height)
     if turn.swaps_axes {
@@ -222,7 +215,6 @@ pub proof fn like_motions_differ_by_shift(first: Motion, second: Motion, index: 
   claim shift_between(first, second).target(first.target(index)) == second.target(index)
 
   cell = first.shape.cell_at(index)
-  prove first.shape.cell_at(first.target(index)) == first.moved(cell)
   prove shift_between(first, second).moved(first.moved(cell)) == second.moved(cell)
 }
 
