@@ -35,7 +35,12 @@ fn main() {
   plain = Grid<u8>.new(side, side, 0, [:shift(1, 0), :shift(0, 1)])
   check("one set", plain.matching_cells(0, 0).size == side * side)
 
-  // README's way to import a pattern, on a size with many divisors.
+  var stairs = Grid<Arrow?>.new(side, side, none, [:glide(:diagonal, :top_edge(0, 0), 1)])
+  stairs.set(0, 0, :east)
+  check("glide", stairs.stored_count() == side / 2 and stairs.get(0, side - 1) == some(:south))
+  check("find_symmetries", stairs.find_symmetries().first() == some(:shift(1, 1)))
+
+  // Importing a pattern by its usual candidates, on a size with many divisors.
   pattern = List.filled_by(1080, y => List.filled_by(3840, x => y % 4 * 4 + x % 4))
   var tiles = Grid<Int>.from_rows(pattern)
   for symmetry in tiles.symmetries_among(tiles.usual_candidates()) { tiles.add(symmetry) }
