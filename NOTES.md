@@ -1,7 +1,7 @@
 # Notes
 
 ## Open questions about the spec
-None.
+- What should a fill do if the symmetries don't let all of its rectangle show the value? An east arrow can't be on a vertical mirror line, or on both sides of it in cells that match. The ticket doesn't say, and any such fill would break rule 1, 4 or 13. So for now the whole fill is refused. Two matching cells are reported by a new problem, `:value_clashes`, since `:value_not_symmetric` blames a mirror line or a center, and `:conflicts` lists whole sets, which takes time that grows with the grid.
 
 ## Rules that must always hold
 1. The grid that I see has every symmetry that I declared, with arrows turned to match.
@@ -16,9 +16,13 @@ None.
 10. Every rule that holds for mirrors, turns and shifts holds for glides too.
 11. Everything in the list that `find_symmetries` returns can be added with no conflict. The grid then enforces exactly the symmetries that it has, with none missed.
 12. Finding changes nothing, never fails, and depends on the visible values alone. Its time grows roughly in step with the cells, whatever they show, and is under five seconds for 1024 by 1024 numbers or arrows. It asks nothing of a value's type beyond `Turnable`.
+13. After a fill succeeds, every cell of the rectangle shows the value that I gave.
+14. A fill changes no cell that's outside the rectangle and matches none of its cells. What's declared stays as it is, and so does the number of values stored.
+15. A fill's time grows with the rectangle's cells, and not with the grid's. It asks nothing of a value's type beyond `Turnable`.
 
 ## Other rules
-- Symmetries wrap, but reads and writes don't: `get` returns none outside the grid, and `set` fails.
+- Symmetries wrap, but reads and writes don't: `get` returns none outside the grid, and `set` fails. So does a fill with a corner outside, which names that corner, or the one given first if both are.
+- A fill that's inside the grid is refused at the first cell, in reading order, that can't take the value or clashes with an earlier one. So a NaN names the top left cell, and a clash names the rectangle's first cell of that set and then the one that clashes with it.
 - A point, a shift or a glide's distance may be any distance outside the grid, and wraps into it.
 - Wrapping can make a second mirror line, or more turning centers, half the grid away. In a row of 6 with a mirror through cell 1, cell 4 refuses an east arrow too.
 - Rows and columns can be exchanged only on a square grid, even if another grid repeats a square tile. Cells are square, so turns are by a quarter or a half.

@@ -37,7 +37,7 @@ x runs to the right and y down, both from 0.
 | `:mirror(axis, point)` | Reflects in a line through the point. The axis is the line's direction: `:vertical`, `:horizontal`, `:diagonal` (╲) or `:antidiagonal` (╱). |
 | `:half_turn(point)`, `:quarter_turn(point)` | Turns about the point. |
 | `:shift(right, down)` | Repeats the grid at that distance. |
-| `:glide(axis, point, distance)` | Reflects as that mirror does, and then slides along its line, like a trail of footprints. The distance is any Int. It counts cells on a vertical or horizontal line. On a diagonal one, each unit is half a cell across and half a cell down or up. |
+| `:glide(axis, point, distance)` | Reflects as that mirror does, and then slides along its line, like a trail of footprints. The distance is any Int, and a positive one slides to the right, or down on a vertical line. It counts cells on a vertical or horizontal line. On a diagonal one, each unit is half a cell across and half a cell down or up. |
 
 A point is the grid's `:middle`, or is in a cell: `:cell(x, y)` is its center, `:corner(x, y)` its top left corner, and `:left_edge(x, y)` and `:top_edge(x, y)` the middles of those edges.
 
