@@ -50,6 +50,7 @@ Everything wraps around the grid's edges. So a mirror that's off the middle also
 | `Grid.from_rows(rows, symmetries)` | Imports a full grid. |
 | `Grid.generate(width, height, symmetries, cell => value)` | Makes a grid from a value for the first cell of each set. Use it to force a symmetry on cells that conflict. A cell on a mirror line or a turning center still has to be given a value that suits it. |
 | `get(x, y)`, `set(x, y, value)` | Reads or writes a cell, in constant time. |
+| `fill(from_x, from_y, to_x, to_y, value)` | Makes every cell of a rectangle show the value, in time that grows with the rectangle. The two cells are opposite corners, in any order, and both are included. |
 | `rows()` | Returns the expanded grid. To save a grid, keep this and `declared`. |
 | `add(symmetry)` | Declares another symmetry, or fails with `:conflicts(list)`. |
 | `conflicts(symmetry)` | Returns that list without adding anything. Each conflict has the cells of one set that don't agree. |
@@ -61,6 +62,9 @@ Everything wraps around the grid's edges. So a mirror that's off the middle also
 | `width()`, `height()`, `stored_count()`, `declared` | Describe the grid. |
 
 A refused call fails with a `Problem`. A grid has from 1 to 4,294,967,295 cells. Making a grid, `add` and `relax` take time in proportion to the cells times the symmetries, and expand the grid while they work. A symmetry that follows from those before it costs almost nothing. Four million cells with two symmetries take about 0.4 s. Besides its values, a grid keeps 8 bytes for each cell and 8 for each set, which its copies share.
+
+## Filling
+A fill is done in full, or refused with nothing changed. Each of its cells has to accept the value as it would from `set`. It also fails, with `:value_clashes(first, second)`, if two of its cells match and one would have to show the value turned. So a rectangle with cells that face each other across a vertical mirror can be filled with north arrows, but not with east ones. Numbers and `none` never clash.
 
 ## Finding
 `find_symmetries` looks only at the visible values, and never fails. Its list is as if you went through all the symmetries that the grid has, in this order, and kept each one that those kept so far wouldn't enforce:

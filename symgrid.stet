@@ -8,7 +8,7 @@ must terminate
 
 part src/proofs/grid
 
-import ./src/layout as layouts { CellSet, Layout, are_related, imply, leads }
+import ./src/layout as layouts { CellSet, Layout, Place, are_related, imply, leads }
 import ./src/orientation as orientations
 import ./src/picture as pictures { has, has_all, keeps, keeps_all, lists_torn_cells, suit }
 import ./src/problem as problems
@@ -203,11 +203,27 @@ pub fn Grid.set(edit self, x: Int, y: Int, value: T) fails Problem {
   if not @layout.shape.has(cell) { fail :outside(cell) }
 
   place = @layout.places[@layout.shape.index_of(cell)]
-  stored = value.turned(place.orientation.inverse())
+  stored = stored_for(value, place)
   proof layouts.sets_are_related_cells(@layout.value, index)
   proof if is_lawful<T>() { stored_value_suits(@layout.value, index, value) }
   check_value(stored, @layout.sets[place.set], cell)
   @values[place.set] = stored
+}
+
+// Makes every cell of a rectangle show the value, and each matching cell show it turned to suit.
+// The two cells are opposite corners, in any order, and both are included.
+pub fn Grid.fill(edit self, from_x: Int, from_y: Int, to_x: Int, to_y: Int, value: T)
+    fails Problem {
+  (from, to) = (Cell { x: from_x, y: from_y }, Cell { x: to_x, y: to_y })
+  if not @layout.shape.has(from) { fail :outside(from) }
+  if not @layout.shape.has(to) { fail :outside(to) }
+
+  indexes = @layout.shape.indexes_between(from, to)
+  check_fill(value, @layout.value, indexes)
+  for index in indexes {
+    place = @layout.places[index]
+    @values[place.set] = stored_for(value, place)
+  }
 }
 
 // Returns the expanded grid, from the top row down.
@@ -483,6 +499,29 @@ fn layout_for(shape: Shape, declared: [Symmetry]) -> Layout fails Problem {
 
 fn motion_for(symmetry: Symmetry, shape: Shape) -> Motion fails Problem {
   Motion.of(symmetry, shape) catch misfit { fail :does_not_fit(symmetry, misfit) }
+}
+
+// What a set has to store for its cell at this place to show the value.
+fn stored_for<T: Turnable>(value: T, place: Place) -> T {
+  value.turned(place.orientation.inverse())
+}
+
+// Fails unless all the cells can show the value at once.
+fn check_fill<T: Turnable>(value: T, layout: Layout, indexes: [Int]) fails Problem {
+  proved require every index in indexes { 0 <= index < layout.places.size }
+
+  var first_by_set = Map<u32, Int>()
+  for index in indexes {
+    place = layout.places[index]
+    stored = stored_for(value, place)
+    cell = layout.shape.cell_at(index)
+    check_value(stored, layout.sets[place.set], cell)
+
+    first = first_by_set.get_or_insert(place.set, index)
+    if stored != stored_for(value, layout.places[first]) {
+      fail :value_clashes(layout.shape.cell_at(first), cell)
+    }
+  }
 }
 
 // Fails unless the value can be stored for the set. The cell is the one to blame.

@@ -13,6 +13,7 @@ pub type Problem =
   | does_not_fit(Symmetry, Misfit)
   | outside(Cell)
   | value_not_symmetric(Cell)  // The cell is on a mirror line or a turning center.
+  | value_clashes(Cell, Cell)  // The cells match, and one would show the other's value turned.
   | not_a_number(Cell)
   | conflicts(List<Conflict>)
   | not_declared(Symmetry)
@@ -28,6 +29,8 @@ Problem is Shown {
       :outside(cell) => "{cell} is outside the grid"
       :value_not_symmetric(cell) =>
         "{cell} is on a mirror line or a turning center, which would change that value"
+      :value_clashes(first, second) =>
+        "{first} and {second} can't both show that value, since the symmetries turn it between them"
       :not_a_number(cell) => "the value for {cell} holds a NaN, which no cell could agree with"
       :not_declared(symmetry) => "{symmetry} isn't one of the grid's declared symmetries"
       :conflicts(conflicts) => {

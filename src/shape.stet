@@ -45,6 +45,18 @@ pub fn Shape.cell_at(self, index: Int) -> Cell {
   Cell { x: index % @width, y: index / @width }
 }
 
+// Returns the indexes of the rectangle that has these cells at opposite corners, in reading order.
+pub fn Shape.indexes_between(self, from: Cell, to: Cell) -> List<Int> {
+  require @has(from), @has(to)
+
+  var indexes = List<Int>()
+  for y in min(from.y, to.y)..max(from.y, to.y) + 1 {
+    for x in min(from.x, to.x)..max(from.x, to.x) + 1 { indexes.push(@index_of(Cell { x, y })) }
+  }
+
+  indexes
+}
+
 // The limit is written out, so that a change to `max_cells` doesn't change what's claimed.
 pub spec fn is_allowed_size(width: Int, height: Int) -> Bool {
   width >= 1 and height >= 1 and width * height <= 4_294_967_295

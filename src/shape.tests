@@ -11,3 +11,9 @@ test "a shape has at least one cell, and few enough to number" {
   bad = each(0, -1, Int.min_value(), Int.max_value())
   expect Shape.checked(bad, 1) is none and Shape.checked(1, bad) is none
 }
+
+test "a rectangle's cells are in reading order, whichever corners give it" {
+  (from, to) = each((1, 6), (6, 1), (2, 5), (5, 2))
+  shape = Shape { width: 4, height: 3 }
+  expect shape.indexes_between(shape.cell_at(from), shape.cell_at(to)) == [1, 2, 5, 6]
+}

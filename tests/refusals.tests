@@ -63,6 +63,10 @@ test "a problem's message has its details" {
       :value_not_symmetric(cell),
       "(1, 2) is on a mirror line or a turning center, which would change that value",
     ),
+    (
+      :value_clashes(Cell { x: 0, y: 2 }, cell),
+      "(0, 2) and (1, 2) can't both show that value, since the symmetries turn it between them",
+    ),
     (:not_a_number(cell), "the value for (1, 2) holds a NaN, which no cell could agree with"),
     (:not_declared(:shift(2, 0)), "shift(2, 0) isn't one of the grid's declared symmetries"),
     (
