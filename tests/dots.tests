@@ -60,12 +60,23 @@ pub fn Model.fits(self, symmetry: Symmetry) -> Bool {
   (@width == @height or not needs_square) and center.x % 6 == 3 and center.y % 6 == 3
 }
 
-// Inks or clears each of a cell's dots, and all that match them. Returns false, and does nothing,
+// The cells of the rectangle with these opposite corners, in reading order.
+pub fn Model.rectangle(self, from: Cell, to: Cell) -> List<Cell> {
+  @cells().filter(cell => {
+    (cell.x - from.x) * (cell.x - to.x) <= 0 and (cell.y - from.y) * (cell.y - to.y) <= 0
+  })
+}
+
+pub fn Model.write(edit self, cell: Cell, motif: Motif) -> Bool { @write_all([cell], motif) }
+
+// Inks or clears each of the cells' dots, and all that match them. Returns false, and does nothing,
 // if some dot would have to be both.
-pub fn Model.write(edit self, cell: Cell, motif: Motif) -> Bool {
+pub fn Model.write_all(edit self, cells: [Cell], motif: Motif) -> Bool {
   var inked = Set<Dot>(), cleared = Set<Dot>()
-  for bit, dot in dots_of(cell) {
-    if motif.has(bit) { inked.extend(@matching(dot)) } else { cleared.extend(@matching(dot)) }
+  for cell in cells {
+    for bit, dot in dots_of(cell) {
+      if motif.has(bit) { inked.extend(@matching(dot)) } else { cleared.extend(@matching(dot)) }
+    }
   }
 
   if inked.has_any(cleared) { return false }

@@ -1,7 +1,7 @@
 // Takes the same random steps in a grid and in the model.
 
 import random
-import symgrid { Axis, Cell, Conflict, Grid, Point, Symmetry }
+import symgrid { Axis, Cell, Conflict, Grid, Point, Problem, Symmetry }
 import ./dots { Model, Motif }
 
 fn any_symmetry(edit rng: random.Rng) -> Symmetry {
@@ -46,6 +46,33 @@ fn write(edit grid: Grid<Motif>, edit model: Model, edit rng: random.Rng) {
   }
 }
 
+fn fill(edit grid: Grid<Motif>, edit model: Model, edit rng: random.Rng) {
+  from = Cell { x: rng.below(grid.width()), y: rng.below(grid.height()) }
+  to = Cell { x: rng.below(grid.width()), y: rng.below(grid.height()) }
+  cells = model.rectangle(from, to)
+  motif = any_motif(edit rng)
+  if model.write_all(cells, motif) {
+    grid.fill(from.x, from.y, to.x, to.y, motif)
+    expect cells.all(cell => grid.get(cell.x, cell.y) == some(motif))
+  } else {
+    expect grid.fill(from.x, from.y, to.x, to.y, motif) fails problem
+      and problem == refusal_of(model, cells, motif)
+  }
+}
+
+// Blames the first cell that can't show the motif along with those before it.
+fn refusal_of(take model: Model, cells: [Cell], motif: Motif) -> Problem {
+  for done, cell in cells {
+    if not model.write(cell, motif) { return :value_not_symmetric(cell) }
+    if not model.write_all(cells[..done + 1], motif) {
+      set = model.sets().filter(others => others.has(cell))[0]
+      return :value_clashes(cells.filter(other => set.has(other))[0], cell)
+    }
+  }
+
+  panic("the model refused these cells")
+}
+
 fn add(edit grid: Grid<Motif>, edit model: Model, symmetry: Symmetry) {
   if not model.fits(symmetry) {
     expect grid.add(symmetry) fails :does_not_fit(_, _)
@@ -88,13 +115,14 @@ test "a grid agrees with the model" (seed: u64) {
   var rng = random.new(seed)
   var model = any_blank_model(edit rng)
   var grid = Grid<Motif>.generate(model.width, model.height, model.declared, _ => Motif { ink: 0 })
-  for _ in 0..12 {
+  for _ in 0..16 {
     symmetry = any_symmetry(edit rng)
     expect grid.enforces(symmetry) == model.enforces(symmetry)
     expect grid.has_symmetry(symmetry) == model.has_symmetry(symmetry)
-    match rng.below(6) {
+    match rng.below(8) {
       0 | 1 => add(edit grid, edit model, symmetry)
       2 => relax(edit grid, edit model, edit rng)
+      3 | 4 => fill(edit grid, edit model, edit rng)
       else => write(edit grid, edit model, edit rng)
     }
 
