@@ -508,7 +508,12 @@ fn stored_for<T: Turnable>(value: T, place: Place) -> T {
 
 // Fails unless all the cells can show the value at once.
 fn check_fill<T: Turnable>(value: T, layout: Layout, indexes: [Int]) fails Problem {
+  proved require not indexes.is_empty()
   proved require every index in indexes { 0 <= index < layout.places.size }
+
+  // Cells that all store the same value can't clash, and then the Map would be most of the cost.
+  usual = stored_for(value, layout.places[indexes[0]])
+  may_clash = indexes.any(index => stored_for(value, layout.places[index]) != usual)
 
   var first_by_set = Map<u32, Int>()
   for index in indexes {
@@ -516,6 +521,7 @@ fn check_fill<T: Turnable>(value: T, layout: Layout, indexes: [Int]) fails Probl
     stored = stored_for(value, place)
     cell = layout.shape.cell_at(index)
     check_value(stored, layout.sets[place.set], cell)
+    if not may_clash { continue }
 
     first = first_by_set.get_or_insert(place.set, index)
     if stored != stored_for(value, layout.places[first]) {

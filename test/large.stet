@@ -29,6 +29,16 @@ fn main() {
   imported.add(:half_turn(:middle))
   check("add", imported.rows() == rows)
 
+  // The second of these is refused halfway, and the third stores two different arrows.
+  imported.fill(side - 1, side - 1, 0, 0, none)
+  var refusal = ""
+  imported.fill(0, 0, side - 1, side - 1, :east) catch problem { refusal = "{problem}" }
+  check("refused fill", refusal.starts_with("(2047, 1023) and (0, 1024) can't both show"))
+  check("clearing fill", imported.rows().all(row => row.all(cell => cell is none)))
+  imported.fill(0, 0, side / 2 - 1, side - 1, :east)
+  halves = List.filled_by(side, x => some(if x < side / 2 { Arrow.east } else { Arrow.west }))
+  check("fill", imported.rows().all(row => row == halves))
+
   // These put every cell in one set.
   conflicts = grid.conflicts(:shift(1, 0))
   check("conflicts", conflicts.size == 1 and conflicts[0].cells.size == side * side)
