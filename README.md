@@ -107,7 +107,8 @@ To turn a step or an offset, `orientation.apply(x, y)` returns where it points a
 - The sizes and symmetries that fit are just those described above. A symmetry takes each cell where geometry says, and turns its value by the matching orientation.
 - Two cells share a stored value exactly when the declared symmetries lead from one to the other. `matching_cells` lists those cells and `representatives` the first of each set, both in reading order, and `stored_count` counts the sets.
 - `enforces` is true exactly when the symmetry fits, and the declared ones lead from each cell to its image, turned the same way.
-- A `set`, `add` or `relax` that's refused changes nothing.
+- A `set`, `fill`, `add` or `relax` that's refused changes nothing.
+- A fill changes no cell that's outside its rectangle and matches none of its cells. It leaves `declared` and `stored_count` as they were. If a corner is outside the grid, it fails with `:outside`, naming the first such corner.
 - A declared symmetry can always be relaxed, and `relax` fails only with `:not_declared`.
 - `conflicts` fails exactly when the symmetry doesn't fit, with `:does_not_fit` and the reason.
 - `find_symmetries` lists only symmetries that the grid has. It gives the same list for any two grids of one size that show exactly the same values.
@@ -121,6 +122,7 @@ To turn a step or an offset, `orientation.apply(x, y)` returns where it points a
 **For any type that turns consistently, and whose equal values are exactly alike.** That leaves out one with a float, a Set, a Map or a looser `equals` of its own. The integers, Bool, Char, Text, `Arrow`, `Arrow?`, `Orientation` and `Orientation?` are proved to be such types.
 - The expanded grid has every declared symmetry, and every one that `enforces` reports, whatever is written to it.
 - A write inside the grid is accepted exactly when the symmetries that leave its cell in place leave its value unchanged. It then reads back as it was written, and no unrelated cell changes. A refusal is `:outside` or `:value_not_symmetric`, and names that cell.
+- A fill inside the grid is accepted exactly when the value is unchanged by the symmetries that take one of its cells to another, or to itself. Every cell of the rectangle then shows the value. Otherwise it fails with `:value_not_symmetric` or `:value_clashes`, naming a cell of the rectangle that can't show the value, or two that can't both show it.
 - A new grid of an allowed size is made exactly when each symmetry fits it and leaves the blank unchanged. It shows the blank everywhere.
 - An import succeeds exactly when its rows make a rectangle of an allowed size that has the declared symmetries. It shows just what it was given.
 - If `generate` succeeds, the first cell of each set shows the closure's value for it. Given an allowed size and symmetries that fit, it fails only with `:value_not_symmetric`, naming a set's first cell whose value doesn't suit it. That's proved for closures with no effects.
@@ -130,9 +132,10 @@ To turn a step or an offset, `orientation.apply(x, y)` returns where it points a
 - The conflicts from `add`, `conflicts` or an import have one entry for each set in which the symmetries are broken, with just that set's cells.
 
 ## What's only tested
-Random writes, additions, relaxations and findings are compared with a model that uses only points and plain geometry. That and the examples in the tests cover the rest:
+Random writes, fills, additions, relaxations and findings are compared with a model that uses only points and plain geometry. That and the examples in the tests cover the rest:
 - The last group of rules above for floats and `Vector`, and in one example for a value that holds a Set.
-- That a NaN is refused.
+- That a NaN is refused, and which cell is named.
+- That a refused fill names the first cell that it can't fill, in reading order. Its speed is tested with 65,536 small fills on each of three large grids.
 - The order of conflicts and of their cells, and that no cell is listed twice.
 - That `find_symmetries` keeps to the order and the wordings above, and lists nothing that follows from earlier entries. Its speed is tested on ten large patterns.
 - Which wordings `relax` takes as the same.

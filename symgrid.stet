@@ -13,7 +13,7 @@ import ./src/orientation as orientations
 import ./src/picture as pictures { has, has_all, keeps, keeps_all, lists_torn_cells, suit }
 import ./src/problem as problems
 import ./src/search
-import ./src/shape as shapes { Shape, is_allowed_size }
+import ./src/shape as shapes { Shape, is_allowed_size, is_between }
 import ./src/symmetry as symmetries { Motion, misfit_of, orientation_of }
 import ./src/turnable { is_lawful }
 
@@ -214,13 +214,68 @@ pub fn Grid.set(edit self, x: Int, y: Int, value: T) fails Problem {
 // The two cells are opposite corners, in any order, and both are included.
 pub fn Grid.fill(edit self, from_x: Int, from_y: Int, to_x: Int, to_y: Int, value: T)
     fails Problem {
+  spec shape = old @layout.shape
+  spec start = Cell { x: from_x, y: from_y }
+  spec end = Cell { x: to_x, y: to_y }
+  spec is_inside = shape.has(start) and shape.has(end)
+
+  claim if fails { identical(self, old self) }
+  claim @declared == old @declared and identical(@layout, old @layout)
+  claim @stored_count() == (old self).stored_count()
+  claim if is_lawful<T>() {
+    succeeds == (is_inside and suits_rectangle(value, @layout.value, start, end))
+  }
+
+  claim if not is_inside {
+    fails :outside(blamed) and blamed == if shape.has(start) { end } else { start }
+  }
+
+  claim if is_inside and is_lawful<T>() and fails problem {
+    names_obstacle(problem, value, @layout.value, start, end)
+  }
+
+  claim if succeeds and is_lawful<T>() {
+    every index, shown in @expanded() { not is_between(shape, index, start, end) or shown == value }
+  }
+
+  claim if succeeds {
+    every other, shown in @expanded() {
+      identical(shown, (old self).expanded()[other]) or any index in 0..shape.cell_count() {
+        is_between(shape, index, start, end) and are_related(@layout.motions, index, other)
+      }
+    }
+  }
+
   (from, to) = (Cell { x: from_x, y: from_y }, Cell { x: to_x, y: to_y })
   if not @layout.shape.has(from) { fail :outside(from) }
   if not @layout.shape.has(to) { fail :outside(to) }
 
   indexes = @layout.shape.indexes_between(from, to)
   check_fill(value, @layout.value, indexes)
-  for index in indexes {
+  prove every one in indexes {
+    every other in indexes {
+      if is_lawful<T>() { is_unchanged_between(value, @layout.motions, one, other) }
+    }
+  } by {
+    alike_cells_agree(value, @layout.value, one, other)
+  }
+
+  for done, index in indexes {
+    invariant @values.size == @layout.sets.size
+    invariant if is_lawful<T>() { suit(@values, @layout.value) }
+    invariant if is_lawful<T>() {
+      every filled in indexes[..done] {
+        @values[@layout.places[filled].set].turned(@layout.places[filled].orientation) == value
+      }
+    }
+
+    invariant every other, place in @layout.places {
+      identical(@values[place.set], (old @values)[place.set])
+        or any filled in indexes[..done] { are_related(@layout.motions, filled, other) }
+    }
+
+    proof layouts.sets_are_related_cells(@layout.value, index)
+    proof if is_lawful<T>() { stored_value_suits(@layout.value, index, value) }
     place = @layout.places[index]
     @values[place.set] = stored_for(value, place)
   }
@@ -510,21 +565,50 @@ fn stored_for<T: Turnable>(value: T, place: Place) -> T {
 fn check_fill<T: Turnable>(value: T, layout: Layout, indexes: [Int]) fails Problem {
   proved require not indexes.is_empty()
   proved require every index in indexes { 0 <= index < layout.places.size }
+  claim if is_lawful<T>() and succeeds {
+    every index in indexes { can_store(value, layout, index) }
+  }
+
+  claim if is_lawful<T>() and succeeds {
+    every one in indexes {
+      every other in indexes { store_alike(value, layout, one, other) }
+    }
+  }
+
+  claim if is_lawful<T>() and fails problem {
+    any one in indexes {
+      any other in indexes { blames(problem, value, layout, one, other) }
+    }
+  }
 
   // Cells that all store the same value can't clash, and then the Map would be most of the cost.
   usual = stored_for(value, layout.places[indexes[0]])
   may_clash = indexes.any(index => stored_for(value, layout.places[index]) != usual)
 
   var first_by_set = Map<u32, Int>()
-  for index in indexes {
+  for done, index in indexes {
+    invariant every set, first in first_by_set {
+      indexes.has(first) and layout.places[first].set == set
+    }
+
+    invariant every earlier in indexes[..done] { can_store(value, layout, earlier) }
+    invariant if may_clash and is_lawful<T>() {
+      every earlier in indexes[..done] {
+        first_by_set.get(layout.places[earlier].set) is some(first)
+          and store_alike(value, layout, first, earlier)
+      }
+    }
+
     place = layout.places[index]
     stored = stored_for(value, place)
     cell = layout.shape.cell_at(index)
+    proof if is_lawful<T>() { stored_value_suits(layout, index, value) }
     check_value(stored, layout.sets[place.set], cell)
     if not may_clash { continue }
 
     first = first_by_set.get_or_insert(place.set, index)
     if stored != stored_for(value, layout.places[first]) {
+      proof if is_lawful<T>() { clash_is_real(value, layout, first, index) }
       fail :value_clashes(layout.shape.cell_at(first), cell)
     }
   }
@@ -612,6 +696,59 @@ spec fn is_unchanged_in_place<T: Turnable>(value: T, motions: [Motion], index: I
   every turn: Orientation {
     not leads(motions, index, index, turn) or value.turned(turn) == value
   }
+}
+
+// No sequence of motions that takes one cell to the other changes the value.
+spec fn is_unchanged_between<T: Turnable>(value: T, motions: [Motion], from: Int, to: Int) -> Bool {
+  every turn: Orientation {
+    not leads(motions, from, to, turn) or value.turned(turn) == value
+  }
+}
+
+// That holds of any two of the rectangle's cells, and of each one with itself.
+spec fn suits_rectangle<T: Turnable>(value: T, layout: Layout, from: Cell, to: Cell) -> Bool {
+  every one in 0..layout.places.size {
+    every other in 0..layout.places.size {
+      not (is_between(layout.shape, one, from, to) and is_between(layout.shape, other, from, to))
+        or is_unchanged_between(value, layout.motions, one, other)
+    }
+  }
+}
+
+spec fn names_obstacle<T: Turnable>(
+  problem: Problem,
+  value: T,
+  layout: Layout,
+  from: Cell,
+  to: Cell,
+) -> Bool {
+  any one in 0..layout.places.size {
+    any other in 0..layout.places.size {
+      is_between(layout.shape, one, from, to)
+        and is_between(layout.shape, other, from, to)
+        and blames(problem, value, layout, one, other)
+    }
+  }
+}
+
+// The symmetries change the value between these cells, which may be the same, and the problem names
+// them.
+spec fn blames<T: Turnable>(
+  problem: Problem,
+  value: T,
+  layout: Layout,
+  one: Int,
+  other: Int,
+) -> Bool {
+  0 <= one < layout.places.size
+    and 0 <= other < layout.places.size
+    and not is_unchanged_between(value, layout.motions, one, other)
+    and problem
+      == if one == other {
+        Problem.value_not_symmetric(layout.shape.cell_at(one))
+      } else {
+        Problem.value_clashes(layout.shape.cell_at(one), layout.shape.cell_at(other))
+      }
 }
 
 // The cell is the first of its set, and symmetries that leave it in place would change the value.

@@ -48,11 +48,30 @@ pub fn Shape.cell_at(self, index: Int) -> Cell {
 // Returns the indexes of the rectangle that has these cells at opposite corners, in reading order.
 pub fn Shape.indexes_between(self, from: Cell, to: Cell) -> List<Int> {
   require @has(from), @has(to)
+  claim not result.is_empty()
+  claim every index in result { is_between(self, index, from, to) }
+  claim every index in 0..@cell_count() {
+    not is_between(self, index, from, to) or result.has(index)
+  }
 
   var indexes = List<Int>()
   for y in min(from.y, to.y)..max(from.y, to.y) + 1 {
-    for x in min(from.x, to.x)..max(from.x, to.x) + 1 { indexes.push(@index_of(Cell { x, y })) }
+    invariant every index in indexes { is_between(self, index, from, to) }
+    invariant every index in 0..y * @width {
+      not is_between(self, index, from, to) or indexes.has(index)
+    }
+
+    for x in min(from.x, to.x)..max(from.x, to.x) + 1 {
+      invariant every index in indexes { is_between(self, index, from, to) }
+      invariant every index in 0..y * @width + x {
+        not is_between(self, index, from, to) or indexes.has(index)
+      }
+
+      indexes.push(@index_of(Cell { x, y }))
+    }
   }
+
+  prove indexes.has(@index_of(from))
 
   indexes
 }
@@ -60,6 +79,14 @@ pub fn Shape.indexes_between(self, from: Cell, to: Cell) -> List<Int> {
 // The limit is written out, so that a change to `max_cells` doesn't change what's claimed.
 pub spec fn is_allowed_size(width: Int, height: Int) -> Bool {
   width >= 1 and height >= 1 and width * height <= 4_294_967_295
+}
+
+// The cell at this index is in the rectangle that has the other two at opposite corners.
+pub spec fn is_between(shape: Shape, index: Int, from: Cell, to: Cell) -> Bool {
+  (x, y) = (index % shape.width, index / shape.width)
+  0 <= index < shape.cell_count()
+    and (from.x <= x <= to.x or to.x <= x <= from.x)
+    and (from.y <= y <= to.y or to.y <= y <= from.y)
 }
 
 // Each cell comes after the one before it, so none is repeated.

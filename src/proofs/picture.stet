@@ -164,26 +164,26 @@ proof fn carried_along<T: Turnable>(picture: [T], layout: Layout, from: Int, ste
   }
 }
 
-// A value that its set may hold is unchanged, as any of the set's cells shows it, by every route
-// that comes back to that cell.
-pub proof fn shown_value_is_unchanged<T: Turnable>(
+// If a set may hold a value, then every route from one of its cells turns what that cell shows into
+// what the route's last cell shows.
+pub proof fn shown_value_is_carried<T: Turnable>(
   value: T,
   layout: Layout,
-  index: Int,
+  from: Int,
+  to: Int,
   turn: Orientation,
 ) {
-  require is_lawful<T>(), 0 <= index < layout.places.size
+  require is_lawful<T>(), 0 <= from < layout.places.size, 0 <= to < layout.places.size
 
-  spec place = layout.places[index]
+  spec place = layout.places[from]
 
-  require is_fixed_by(value, layout.sets[place.set].fixed_by),
-    leads(layout.motions, index, index, turn)
+  require is_fixed_by(value, layout.sets[place.set].fixed_by), leads(layout.motions, from, to, turn)
 
-  claim value.turned(place.orientation).turned(turn) == value.turned(place.orientation)
+  claim value.turned(place.orientation).turned(turn) == value.turned(layout.places[to].orientation)
 
   picture = layout.places.map(each_place => value.turned(each_place.orientation))
   shown_set_is_whole(value, picture, layout, place.set)
-  value_is_carried(picture, layout, index, index, turn)
+  value_is_carried(picture, layout, from, to, turn)
 }
 
 pub proof fn keeps_shift_between<T: Turnable>(picture: [T], first: Motion, second: Motion) {
