@@ -56,11 +56,6 @@ pub fn Shape.indexes_between(self, from: Cell, to: Cell) -> List<Int> {
 
   var indexes = List<Int>()
   for y in min(from.y, to.y)..max(from.y, to.y) + 1 {
-    invariant every index in indexes { is_between(self, index, from, to) }
-    invariant every index in 0..y * @width {
-      not is_between(self, index, from, to) or indexes.has(index)
-    }
-
     for x in min(from.x, to.x)..max(from.x, to.x) + 1 {
       invariant every index in indexes { is_between(self, index, from, to) }
       invariant every index in 0..y * @width + x {
@@ -70,8 +65,6 @@ pub fn Shape.indexes_between(self, from: Cell, to: Cell) -> List<Int> {
       indexes.push(@index_of(Cell { x, y }))
     }
   }
-
-  prove indexes.has(@index_of(from))
 
   indexes
 }

@@ -15,6 +15,8 @@ pub proof fn some_family_includes(motion: Motion) {
   // A reflection is a mirror or a glide along its own axis.
   if motion.orientation is :vertical_mirror { reflection_is_included(:vertical, motion) }
   if motion.orientation is :horizontal_mirror { reflection_is_included(:horizontal, motion) }
+
+  // So is one on a diagonal.
   if motion.orientation is :diagonal_mirror { reflection_is_included(:diagonal, motion) }
   if motion.orientation is :antidiagonal_mirror { reflection_is_included(:antidiagonal, motion) }
 }

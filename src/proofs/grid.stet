@@ -99,17 +99,17 @@ proof fn clash_is_real<T: Turnable>(value: T, layout: Layout, one: Int, other: I
   require not store_alike(value, layout, one, other)
   claim one != other and not is_unchanged_between(value, layout.motions, one, other)
 
-  // Go from one cell to the first of their set, and on to the other.
   first = layout.sets[layout.places[one].set].first
   out = layout.places[one].orientation.inverse()
   back = layout.places[other].orientation.inverse()
   layouts.leads_to_first(layout, one)
+
+  // The other cell leads there too, so the two routes join into one from cell to cell.
   layouts.leads_to_first(layout, other)
   layouts.routes_meet(layout.motions, layout.shape, one, other, first, out, back)
   across = out.then(back.inverse())
   prove across.then(back) == out
   turnable.turns_compose(value, across, back)
-  turnable.turns_compose(value, out, back)
 }
 
 proof fn enforced_motion_is_kept<T: Turnable>(grid: Grid<T>, motion: Motion) {

@@ -79,6 +79,8 @@ proof fn turns_about(
 
   if around(point, turn, shape, further) succeeds {
     near = half_cells_from_middle(point, shape)
+
+    // Measured from the middle, the pivot is a whole number of laps from `near`.
     pivot_is_reduced(point, shape)
 
     // This is where the pivot slides to.
