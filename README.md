@@ -105,13 +105,13 @@ To turn a step or an offset, `orientation.apply(x, y)` returns where it points a
 
 ## What's proved
 **For any type of value:**
-- Every call ends, and none panics, apart from `Orientation.apply` beyond the limit above. Some indexes are still checked at run time, but those checks are proved to pass. This leaves out running out of memory, and your own code: a `turned`, or the closure for `generate`.
+- Every call ends, and none panics, apart from `Orientation.apply` beyond the limit above. Some indexes are still checked at run time, but those checks are proved to pass. This leaves out running out of memory, and your own code: a `turned`, an `equals`, or the closure for `generate`.
 - The sizes and symmetries that fit are just those described above. A symmetry takes each cell where geometry says, and turns its value by the matching orientation.
 - Two cells share a stored value exactly when the declared symmetries lead from one to the other. `matching_cells` lists those cells and `representatives` the first of each set, both in reading order, and `stored_count` counts the sets.
 - `enforces` is true exactly when the symmetry fits, and the declared ones lead from each cell to its image, turned the same way.
 - A `set`, `fill`, `add` or `relax` that's refused changes nothing.
 - A fill changes no cell that's outside its rectangle and matches none of its cells. It leaves `declared` and `stored_count` as they were. If a corner is outside the grid, it fails with `:outside`, naming the first such corner.
-- A declared symmetry can always be relaxed, and `relax` fails only with `:not_declared`.
+- A declared symmetry can always be relaxed, and `relax` fails only with `:not_declared`. That it keeps the other declared symmetries is only tested.
 - `conflicts` fails exactly when the symmetry doesn't fit, with `:does_not_fit` and the reason.
 - `find_symmetries` lists only symmetries that the grid has. It gives the same list for any two grids of one size that show exactly the same values.
 - `turns_consistently` is true exactly when the value keeps both rules for turning.
@@ -121,10 +121,10 @@ To turn a step or an offset, `orientation.apply(x, y)` returns where it points a
 - An `Arrow`, a `Vector`, an `Orientation` and a step that's given to `apply` turn as geometry says. An optional turns what it holds.
 - Turning a `Vector` never makes a -0.0, which would change its heading. Two turns have exactly the effect of their combination, and turns of one vector that are `==` have the same signs on their zeros.
 
-**For any type that turns consistently, and whose equal values are exactly alike.** That leaves out one with a float, a Set, a Map or a looser `equals` of its own. The integers, Bool, Char, Text, `Arrow`, `Arrow?`, `Orientation` and `Orientation?` are proved to be such types.
+**For any type that turns consistently, and whose equal values are exactly alike.** The integers, Bool, Char, Text, `Arrow`, `Arrow?`, `Orientation` and `Orientation?` are proved to be such types. A type with a float, a Set, a Map or a looser `equals` of its own isn't one. With those, a cell may show an equal value in place of the one that you gave, such as -0.0 for 0.0.
 - The expanded grid has every declared symmetry, and every one that `enforces` reports, whatever is written to it.
 - A write inside the grid is accepted exactly when the symmetries that leave its cell in place leave its value unchanged. It then reads back as it was written, and no unrelated cell changes. A refusal is `:outside` or `:value_not_symmetric`, and names that cell.
-- A fill inside the grid is accepted exactly when the value is unchanged by the symmetries that take one of its cells to another, or to itself. Every cell of the rectangle then shows the value. Otherwise it fails with `:value_not_symmetric` or `:value_clashes`, naming a cell of the rectangle that can't show the value, or two that can't both show it.
+- A fill inside the grid is accepted exactly when the symmetries let every cell of the rectangle show the value at once. They all then show it. A refusal is `:value_not_symmetric`, naming one of those cells that can't show it, or `:value_clashes`, naming two that can't both show it.
 - A new grid of an allowed size is made exactly when each symmetry fits it and leaves the blank unchanged. It shows the blank everywhere.
 - An import succeeds exactly when its rows make a rectangle of an allowed size that has the declared symmetries. It shows just what it was given.
 - If `generate` succeeds, the first cell of each set shows the closure's value for it. Given an allowed size and symmetries that fit, it fails only with `:value_not_symmetric`, naming a set's first cell whose value doesn't suit it. That's proved for closures with no effects.
@@ -135,12 +135,12 @@ To turn a step or an offset, `orientation.apply(x, y)` returns where it points a
 
 ## What's only tested
 Random writes, fills, additions, relaxations and findings are compared with a model that uses only points and plain geometry. That and the examples in the tests cover the rest:
-- The last group of rules above for floats and `Vector`, and in one example for a value that holds a Set.
+- The last group of rules above, in some examples for floats and `Vector`, and in one for a value that holds a Set. No test has a value with a Map or a looser `equals`.
 - That a NaN is refused, and which cell is named.
 - That a refused fill names the first cell that it can't fill, in reading order. Its speed is tested with 65,536 small fills on each of three large grids.
 - The order of conflicts and of their cells, and that no cell is listed twice.
 - That `find_symmetries` keeps to the order and the wordings above, and lists nothing that follows from earlier entries. Its speed is tested on ten large patterns.
-- Which wordings `relax` takes as the same.
+- Which wordings `relax` takes as the same, and that it drops no other symmetry.
 - That `generate` asks once for each set, and names the first cell that it refuses.
 - Which problem a grid that isn't made fails with, apart from an import's conflicts and `generate`'s, and each problem's message.
 - `usual_candidates`, and that each arrow's name matches its direction.
