@@ -46,6 +46,18 @@ test "a candidate may be off the middle, or not fit at all" {
   expect not grid.has_symmetry(:quarter_turn(:middle))
 }
 
+test "the candidates that a grid has keep their order, their words and their repeats" {
+  grid = Grid<Int>.from_rows([[1, 2, 1, 2], [3, 4, 3, 4]])
+  expect grid.symmetries_among([
+    :shift(2, 0),
+    :quarter_turn(:middle),
+    :shift(1, 0),
+    :mirror(:vertical, :cell(0, 0)),
+    :shift(2, 0),
+    :shift(-2, 0),
+  ]) == [:shift(2, 0), :mirror(:vertical, :cell(0, 0)), :shift(2, 0), :shift(-2, 0)]
+}
+
 test "the usual shifts are those that divide a side, across first and then down" {
   expect Grid<Int>.new(9, 8, 0).usual_candidates()[3..]
     == [:shift(1, 0), :shift(3, 0), :shift(0, 1), :shift(0, 2), :shift(0, 4)]
