@@ -1,7 +1,8 @@
-// Asks 1024 by 1024 grids about a million candidates at once, and allows five seconds for each
-// answer. One pass over the grid for each candidate would take hours.
+// Asks grids of a million cells about a million candidates at once, and allows five seconds for
+// each answer. One pass over the grid for each candidate would take hours.
 
-import symgrid { Arrow, Grid, Symmetry, Turnable }
+import random
+import symgrid { Arrow, Axis, Grid, Point, Symmetry, Turnable }
 import tasks
 
 const side = 1024
@@ -56,4 +57,50 @@ fn check_turning_centers() {
   check("floats", floats, half_turns, half_turns_fixing(512))
 }
 
-fn main() { check_turning_centers() }
+// It's of any kind, and may not fit.
+fn any_symmetry(edit rng: random.Rng, width: Int, height: Int) -> Symmetry {
+  (x, y) = (rng.below(3 * width) - width, rng.below(3 * height) - height)
+  points: [Point; 5] = [:middle, :cell(x, y), :corner(x, y), :left_edge(x, y), :top_edge(x, y)]
+  (axis, point) = (Axis.all[rng.below(4)], points[rng.below(points.size)])
+  match rng.below(5) {
+    0 => :shift(x, y)
+    1 => :mirror(axis, point)
+    2 => :half_turn(point)
+    3 => :quarter_turn(point)
+    else => :glide(axis, point, rng.below(2 * max(width, height)))
+  }
+}
+
+// A small tile, repeated, with a few flaws or none. Most candidates hold of it, or very nearly do.
+fn any_pattern<T: Turnable>(edit rng: random.Rng, width: Int, height: Int, values: [T]) -> Grid<T> {
+  (across, down) = (1 << rng.below(3), 1 << rng.below(3))
+  tile = List.filled_by(across * down, _ => values[rng.below(2) * rng.below(values.size)])
+  var grid =
+    Grid<T>.generate(width, height, [], cell => { tile[cell.y % down * across + cell.x % across] })
+
+  for _ in 0..rng.below(2) * (1 + rng.below(3)) {
+    grid.set(rng.below(width), rng.below(height), values[rng.below(values.size)])
+  }
+
+  grid
+}
+
+fn check_any_candidates<T: Turnable>(seed: u64, width: Int, height: Int, values: [T]) {
+  var rng = random.new(seed)
+  grid = any_pattern(edit rng, width, height, values)
+  candidates = List.filled_by(side * side, _ => any_symmetry(edit rng, width, height))
+
+  // This grid is proved to enforce just the symmetries that it has.
+  strict = Grid<T>.from_rows(grid.rows(), grid.find_symmetries())
+  check("seed {seed}", grid, candidates, candidates.filter(one => strict.enforces(one)))
+}
+
+fn main() {
+  check_turning_centers()
+
+  sizes = [(side, side), (side, side), (side, side), (1000, 1048), (2, 1 << 19), (1 << 20, 1)]
+  for number, (width, height) in sizes {
+    check_any_candidates<Int>(u64(2 * number), width, height, [0, 1, 2])
+    check_any_candidates<Arrow?>(u64(2 * number + 1), width, height, [none, :east, :west, :north])
+  }
+}

@@ -1,7 +1,7 @@
 // Takes the same random steps in a grid and in the model.
 
 import random
-import symgrid { Axis, Cell, Conflict, Grid, Point, Problem, Symmetry }
+import symgrid { Axis, Cell, Conflict, Grid, Point, Problem, Symmetry, Turnable, Vector }
 import ./dots { Model, Motif }
 
 fn any_symmetry(edit rng: random.Rng) -> Symmetry {
@@ -177,6 +177,49 @@ test "finding gives the model's list, and then the grid enforces just what it ha
   for symmetry in found { grid.add(symmetry) }
   expect grid.rows() == model.rows() and grid.find_symmetries() == found
   expect model.every_symmetry().all(one => grid.enforces(one) == grid.has_symmetry(one))
+}
+
+// Every symmetry in every wording, some that don't fit, and some repeats, in any order.
+fn many_candidates(edit rng: random.Rng, model: Model) -> List<Symmetry> {
+  var candidates = model.every_symmetry()
+  for _ in 0..candidates.size / 4 { candidates.push(any_symmetry(edit rng)) }
+  rng.shuffle(edit candidates)
+  candidates
+}
+
+test "a long list of candidates gets the model's answer" (seed: u64) {
+  var rng = random.new(seed)
+  model = any_pattern(edit rng)
+  candidates = many_candidates(edit rng, model)
+  expect Grid<Motif>.from_rows(model.rows()).symmetries_among(candidates)
+    == candidates.filter(one => model.has_symmetry(one))
+}
+
+// Draws a pattern that has the model's symmetries, and then perhaps a flaw. The blanks are equal.
+fn expect_each_in_turn<T: Turnable>(edit rng: random.Rng, blanks: [T], marks: [T]) {
+  model = any_blank_model(edit rng)
+  (width, height) = (model.width, model.height)
+  var drawn = Grid<T>.new(width, height, blanks[0], model.declared)
+  for _ in 0..rng.below(4) {
+    drawn.set(rng.below(width), rng.below(height), marks[rng.below(marks.size)]) catch _ {}
+  }
+
+  var grid = Grid<T>.from_rows(drawn.rows().map(row => {
+    row.map(value => if value == blanks[0] { blanks[rng.below(blanks.size)] } else { value })
+  }))
+
+  if rng.below(4) == 0 { grid.set(rng.below(width), rng.below(height), marks[0]) }
+  candidates = many_candidates(edit rng, model)
+  expect grid.symmetries_among(candidates) == candidates.filter(one => grid.has_symmetry(one))
+}
+
+test "a long list gives what each candidate would, for floats and vectors" (seed: u64) {
+  var rng = random.new(seed)
+  expect_each_in_turn(edit rng, [0.0, -0.0], [1.0, 1.0 + F64.epsilon(), F64.infinity()])
+
+  still = [(0.0, 0.0), (-0.0, 0.0), (0.0, -0.0)].map(((x, y)) => Vector { x, y })
+  moving = [(0.1, 0.0), (0.1, -0.0), (-0.0, 0.1), (0.1, 0.1), (2.5, F64.infinity())]
+  expect_each_in_turn(edit rng, still, moving.map(((x, y)) => Vector { x, y }))
 }
 
 test "finding gives the model's list for every small pattern of two plain values" {
