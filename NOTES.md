@@ -19,6 +19,8 @@
 13. After a fill succeeds, every cell of the rectangle shows the value that I gave.
 14. A fill changes no cell that's outside the rectangle and matches none of its cells. What's declared stays as it is, and so does the number of values stored.
 15. A fill's time grows with the rectangle's cells, and not with the grid's. It asks nothing of a value's type beyond `Turnable`.
+16. For values that turn consistently, floats and vectors included, asking about a list of candidates gives just what asking about each one in turn would, in the same order and words, with any repeats.
+17. Asking about candidates changes nothing and never fails. Its time grows with the cells plus the candidates, and not with their product, and is under five seconds for a million of them on 1024 by 1024 numbers or arrows. A short list takes about as long as asking about each in turn. It asks nothing of a value's type beyond `Turnable`.
 
 ## Other rules
 - Symmetries wrap, but reads and writes don't: `get` returns none outside the grid, and `set` fails. So does a fill with a corner outside, which names that corner, or the one given first if both are.

@@ -56,7 +56,7 @@ Everything wraps around the grid's edges. So a mirror that's off the middle also
 | `conflicts(symmetry)` | Returns that list without adding anything. Each conflict has the cells of one set that don't agree. |
 | `relax(symmetry)` | Drops a declared symmetry. |
 | `find_symmetries()` | Returns a short list from which every symmetry of the visible values follows. It can all be added with no conflict. |
-| `has_symmetry(symmetry)`, `symmetries_among(candidates)` | Says which symmetries the values have now. `usual_candidates()` lists some to try. |
+| `has_symmetry(symmetry)`, `symmetries_among(candidates)` | Says which symmetries the values have now. Candidates come back in the order and the words that you gave, with any repeats. `usual_candidates()` lists some to try. |
 | `enforces(symmetry)` | Says whether the declared symmetries imply this one, even for values with a direction. So `:shift(1, 0)` doesn't enforce a mirror, though a grid of numbers then always has it. |
 | `matching_cells(x, y)`, `representatives()` | Lists the cells of one set, or one cell of each set. |
 | `width()`, `height()`, `stored_count()`, `declared` | Describe the grid. |
@@ -67,6 +67,11 @@ A refused call fails with a `Problem`. A grid has from 1 to 4,294,967,295 cells.
 A fill is done in full, or refused with nothing changed. Each of its cells has to accept the value as it would from `set`. It also fails, with `:value_clashes(first, second)`, if two of its cells match and one would have to show the value turned. So a rectangle with cells that face each other across a vertical mirror can be filled with north arrows, but not with east ones. Numbers and `none` never clash.
 
 While it works, a fill keeps a list of its cells, and if they might clash, a table of their sets. A million cells take about 2 ms for a number, and up to about 0.1 s for arrows that need the table.
+
+## Trying candidates
+`has_symmetry` takes up to one pass over the grid, so ask about many candidates with one call of `symmetries_among`. Its time grows roughly with the cells plus the candidates, whatever the grid shows. A million candidates on a 1024 by 1024 grid of numbers or arrows take up to about 0.5 s.
+
+It tries each candidate in turn until that has cost 32 passes, so a short list needs no setting up. After that, it expands the grid while it works, and needs 4 more bytes for each cell.
 
 ## Finding
 `find_symmetries` looks only at the visible values, and never fails. Its list is as if you went through all the symmetries that the grid has, in this order, and kept each one that those kept so far wouldn't enforce:

@@ -30,6 +30,10 @@ pub type Orientation = orientations.Orientation
 pub type Arrow = turnable.Arrow
 pub type Vector = turnable.Vector
 
+// How many passes over the grid `symmetries_among` spends before it sets up a search. The search
+// can cost about as many, so with fewer, a short list could take longer than it has to.
+const plain_passes = 32
+
 pub type Grid<T: Turnable> {
   pub readonly declared: List<Symmetry>,
   layout: Frozen<Layout>,  // Copies of a grid share this, so an undo history holds only values.
@@ -443,14 +447,7 @@ pub fn Grid.enforces(self, symmetry: Symmetry) -> Bool {
 pub fn Grid.has_symmetry(self, symmetry: Symmetry) -> Bool {
   claim result == has(@expanded(), @layout.shape, symmetry)
 
-  motion = Motion.of(symmetry, @layout.shape) catch _ { return false }
-  for index in 0..@layout.places.size {
-    if @shown_at(motion.image(index)) != @shown_at(index).turned(motion.orientation) {
-      return false
-    }
-  }
-
-  true
+  @cells_keeping(symmetry) == @layout.places.size
 }
 
 // Returns the candidates that the grid has. Any or all of them can be added with no conflict.
@@ -459,7 +456,20 @@ pub fn Grid.symmetries_among(self, candidates: [Symmetry]) -> List<Symmetry> {
     result.has(symmetry) == (candidates.has(symmetry) and has(@expanded(), @layout.shape, symmetry))
   }
 
-  candidates.filter(symmetry => @has_symmetry(symmetry))
+  // Trying each in turn needs no setting up, so that goes on for as long as it's cheap.
+  cells = @layout.places.size
+  var found = List<Symmetry>(), compared = 0
+  for done, candidate in candidates {
+    if compared >= plain_passes * cells {
+      return found + search.symmetries_among(@picture(), @layout.shape, candidates[done..])
+    }
+
+    keeping = @cells_keeping(candidate)
+    if keeping == cells { found.push(candidate) }
+    compared += keeping
+  }
+
+  found
 }
 
 // Returns a short list from which every symmetry of the visible values follows, whatever is
@@ -496,6 +506,22 @@ fn Grid.shown_at(self, index: Int) -> T {
 
   place = @layout.places[index]
   @values[place.set].turned(place.orientation)
+}
+
+// How many cells, in reading order, keep the symmetry before one breaks it. None do if it doesn't
+// fit.
+fn Grid.cells_keeping(self, symmetry: Symmetry) -> Int {
+  claim 0 <= result <= @layout.places.size
+  claim (result == @layout.places.size) == has(@expanded(), @layout.shape, symmetry)
+
+  motion = Motion.of(symmetry, @layout.shape) catch _ { return 0 }
+  for index in 0..@layout.places.size {
+    if @shown_at(motion.image(index)) != @shown_at(index).turned(motion.orientation) {
+      return index
+    }
+  }
+
+  @layout.places.size
 }
 
 fn Grid.picture(self) -> List<T> {

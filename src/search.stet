@@ -1,4 +1,4 @@
-// Finds a few symmetries of a picture from which all of its others follow.
+// Finds a few symmetries of a picture from which all of its others follow, or all those in a list.
 
 part proofs/search
 
@@ -6,6 +6,7 @@ import ./family { Family, some_family_includes, turning_families }
 import ./layout as layouts { Layout, can_turn, imply }
 import ./orientation { Orientation, OrientationSet, is_generated }
 import ./picture as pictures { has, has_all, keeps, keeps_all }
+import ./repeats { Repeats }
 import ./shape { Shape }
 import ./sieve { Sieve }
 import ./symmetry { Motion, Symmetry, orientation_of, shift_between, suits }
@@ -40,6 +41,29 @@ pub fn find_symmetries<T: Turnable>(picture: [T], shape: Shape) -> List<Symmetry
   }
 
   proof if is_lawful<T>() { list_misses_nothing(picture, shape, found, turns) }
+  found
+}
+
+// Returns the candidates that the picture has. However many there are, only a few dozen take a pass
+// over it: the sieve soon learns to refuse the wrong ones, and the repeats to vouch for the rest.
+pub fn symmetries_among<T: Turnable>(
+  picture: [T],
+  shape: Shape,
+  candidates: [Symmetry],
+) -> List<Symmetry> {
+  proved require picture.size == shape.cell_count()
+
+  var found = List<Symmetry>(), sieve = Sieve.new(shape), repeats = Repeats.new(shape)
+  for candidate in candidates {
+    motion = Motion.of(candidate, shape) catch _ { continue }
+    if not repeats.vouches_for(motion) {
+      if not sieve.passes(picture, motion) { continue }
+      repeats.add(motion)
+    }
+
+    found.push(candidate)
+  }
+
   found
 }
 

@@ -76,6 +76,13 @@ pub fn Motion.inverse(self) -> Motion {
   wrapped(@shape, back, right, down)
 }
 
+// The shift that does the rest of what the second motion does, after the first.
+pub fn shift_between(first: Motion, second: Motion) -> Motion {
+  require first.shape == second.shape
+
+  wrapped(first.shape, :unchanged, second.right - first.right, second.down - first.down)
+}
+
 pub fn fits(symmetry: Symmetry, shape: Shape) -> Bool {
   claim result == (misfit_of(symmetry, shape) is none)
 

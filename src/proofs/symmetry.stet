@@ -198,19 +198,6 @@ pub proof fn gap_turns_compose(
     == turned_gap(shape, before, first.then(second))
 }
 
-// The shift that does the rest of what the second motion does, after the first.
-pub spec fn shift_between(first: Motion, second: Motion) -> Motion {
-  require first.shape == second.shape
-
-  shape = first.shape
-  Motion {
-    shape,
-    orientation: :unchanged,
-    right: forward(second.right - first.right, shape.width),
-    down: forward(second.down - first.down, shape.height),
-  }
-}
-
 pub proof fn like_motions_differ_by_shift(first: Motion, second: Motion, index: Int) {
   require first.shape == second.shape, first.orientation == second.orientation
   require 0 <= index < first.shape.cell_count()

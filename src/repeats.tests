@@ -1,0 +1,39 @@
+import random
+import ./orientation { Orientation }
+import ./symmetry { suits }
+
+// A long list's speed rests on this, since each symmetry that's news costs a pass over the picture.
+test "each symmetry that's news, but for the first few, at least doubles the shifts" (seed: u64) {
+  var rng = random.new(seed)
+  width = 1 + rng.below(16)
+  shape = Shape { width, height: if rng.below(2) == 0 { width } else { 1 + rng.below(16) } }
+  orientations = Orientation.all.filter(one => suits(one, shape))
+  var repeats = Repeats.new(shape), added = List<Motion>()
+  for _ in 0..60 {
+    orientation = orientations[rng.below(orientations.size)]
+    (right, down) = (rng.below(shape.width), rng.below(shape.height))
+    motion = Motion { shape, orientation, right, down }
+    if repeats.vouches_for(motion) { continue }
+
+    repeats.add(motion)
+    added.push(motion)
+    shifts = added.size - repeats.examples.size
+    expect repeats.examples.size <= 8
+    if shifts > 0 {
+      expect repeats.has_shift.count(is_known => is_known) >= 2.pow(shifts - 1)
+      expect added.all(one => repeats.vouches_for(one))
+    }
+  }
+}
+
+test "two half turns vouch for those that their shift leads to, and no other motion" {
+  shape = Shape { width: 6, height: 2 }
+  var repeats = Repeats.new(shape)
+  for right in [1, 5] {
+    repeats.add(Motion { shape, orientation: :half_turn, right, down: 1 })
+  }
+
+  (orientation, right, down) = (each(Orientation.half_turn, :unchanged), each(0..6), each(0..2))
+  expect repeats.vouches_for(Motion { shape, orientation, right, down })
+    == (orientation is :half_turn and right % 2 == 1 and down == 1)
+}
