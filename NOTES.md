@@ -33,4 +33,5 @@
 - A new grid whose blank the symmetries would turn, such as an east arrow with a vertical mirror, fails with the conflicts. So does an import that lacks a declared symmetry.
 - Adding a symmetry that's already declared in the same words does nothing.
 - Relaxing drops every declared symmetry that moves and turns the cells the same way or the opposite way, and fails if there's none. So a glide of distance 0 is its mirror, and a glide of -2 is the glide of 2. It leaves no weaker symmetry behind, such as a quarter turn's half turn, and the others may still enforce the one that was dropped.
+- A long list of candidates trusts that equal values are equal to the same things. If a type's own `equals` has a tolerance, the answer may include a candidate that `has_symmetry` would refuse.
 - A candidate that doesn't fit the grid counts as a symmetry that the grid doesn't have.

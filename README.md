@@ -119,12 +119,16 @@ To turn a step or an offset, `orientation.apply(x, y)` returns where it points a
 - A declared symmetry can always be relaxed, and `relax` fails only with `:not_declared`. That it keeps the other declared symmetries is only tested.
 - `conflicts` fails exactly when the symmetry doesn't fit, with `:does_not_fit` and the reason.
 - `find_symmetries` lists only symmetries that the grid has. It gives the same list for any two grids of one size that show exactly the same values.
+- `symmetries_among` returns only candidates, and leaves out none that the grid has.
 - `turns_consistently` is true exactly when the value keeps both rules for turning.
 
 **For the built-in values:**
 - Integers, floats, Bool, Char and Text are never changed by a turn.
 - An `Arrow`, a `Vector`, an `Orientation` and a step that's given to `apply` turn as geometry says. An optional turns what it holds.
 - Turning a `Vector` never makes a -0.0, which would change its heading. Two turns have exactly the effect of their combination, and turns of one vector that are `==` have the same signs on their zeros.
+
+**For any type whose equal values are equal to the same things.** The built-in values and their optionals are proved to be such types, floats and `Vector` included. A type whose `equals` has a tolerance isn't one.
+- `symmetries_among` returns just the candidates for which `has_symmetry` is true, in their order and their words, with any repeats.
 
 **For any type that turns consistently, and whose equal values are exactly alike.** The integers, Bool, Char, Text, `Arrow`, `Arrow?`, `Orientation` and `Orientation?` are proved to be such types. A type with a float, a Set, a Map or a looser `equals` of its own isn't one. With those, a cell may show an equal value in place of the one that you gave, such as -0.0 for 0.0.
 - The expanded grid has every declared symmetry, and every one that `enforces` reports, whatever is written to it.
@@ -145,6 +149,7 @@ Random writes, fills, additions, relaxations and findings are compared with a mo
 - That a refused fill names the first cell that it can't fill, in reading order. Its speed is tested with 65,536 small fills on each of three large grids.
 - The order of conflicts and of their cells, and that no cell is listed twice.
 - That `find_symmetries` keeps to the order and the wordings above, and lists nothing that follows from earlier entries. Its speed is tested on ten large patterns.
+- The speed of `symmetries_among`, with a million candidates on each of 19 large grids. That a short list is as quick as it would be one candidate at a time was only measured by hand.
 - Which wordings `relax` takes as the same, and that it drops no other symmetry.
 - That `generate` asks once for each set, and names the first cell that it refuses.
 - Which problem a grid that isn't made fails with, apart from an import's conflicts and `generate`'s, and each problem's message.

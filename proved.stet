@@ -4,7 +4,7 @@
 
 import ./symgrid { Grid, Symmetry }
 import ./src/orientation { Orientation, step_after }
-import ./src/turnable { Arrow, Turnable, Vector, is_lawful }
+import ./src/turnable { Arrow, Turnable, Vector, compares_consistently, is_lawful }
 
 pub proof fn directed_types_are_lawful() {
   claim is_lawful<Arrow>() and is_lawful<Arrow?>()
@@ -15,6 +15,22 @@ pub proof fn plain_types_are_lawful() {
   claim is_lawful<Bool>() and is_lawful<Char>() and is_lawful<Text>()
   claim is_lawful<Int>() and is_lawful<i8>() and is_lawful<i16>() and is_lawful<i32>()
   claim is_lawful<u8>() and is_lawful<u16>() and is_lawful<u32>() and is_lawful<u64>()
+}
+
+// That's all that `symmetries_among` supposes, so its claim covers floats too.
+pub proof fn float_types_compare_consistently() {
+  claim compares_consistently<F32>() and compares_consistently<F64>()
+  claim compares_consistently<Vector>()
+}
+
+pub proof fn optionals_compare_consistently<T: Turnable>() {
+  require compares_consistently<T>()
+  claim compares_consistently<T?>()
+}
+
+pub proof fn lawful_types_compare_consistently<T: Turnable>() {
+  require is_lawful<T>()
+  claim compares_consistently<T>()
 }
 
 pub proof fn arrows_turn_as_steps_do(arrow: Arrow, turn: Orientation) {

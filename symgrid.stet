@@ -15,7 +15,7 @@ import ./src/problem as problems
 import ./src/search
 import ./src/shape as shapes { Shape, is_allowed_size, is_between }
 import ./src/symmetry as symmetries { Motion, misfit_of, orientation_of }
-import ./src/turnable { is_lawful }
+import ./src/turnable { compares_consistently, is_lawful }
 
 pub type Cell = shapes.Cell
 pub type Symmetry = symmetries.Symmetry
@@ -452,14 +452,20 @@ pub fn Grid.has_symmetry(self, symmetry: Symmetry) -> Bool {
 
 // Returns the candidates that the grid has. Any or all of them can be added with no conflict.
 pub fn Grid.symmetries_among(self, candidates: [Symmetry]) -> List<Symmetry> {
-  claim every symmetry: Symmetry {
-    result.has(symmetry) == (candidates.has(symmetry) and has(@expanded(), @layout.shape, symmetry))
+  claim if compares_consistently<T>() {
+    result == candidates.filter(one => has(@expanded(), @layout.shape, one))
   }
+
+  // Whatever the type, none is missed or made up.
+  claim every one in candidates { not has(@expanded(), @layout.shape, one) or result.has(one) }
+  claim every one in result { candidates.has(one) }
 
   // Trying each in turn needs no setting up, so that goes on for as long as it's cheap.
   cells = @layout.places.size
   var found = List<Symmetry>(), compared = 0
   for done, candidate in candidates {
+    invariant search.are_those_among(found, @expanded(), @layout.shape, candidates[..done])
+
     if compared >= plain_passes * cells {
       return found + search.symmetries_among(@picture(), @layout.shape, candidates[done..])
     }

@@ -2,6 +2,9 @@ import random
 import ./orientation { Orientation }
 import ./symmetry { suits }
 
+// Only proofs look at the picture.
+fn any_picture() -> ProofOnly<[Int]> { proof_only([]) }
+
 // A long list's speed rests on this, since each symmetry that's news costs a pass over the picture.
 test "each symmetry that's news, but for the first few, at least doubles the shifts" (seed: u64) {
   var rng = random.new(seed)
@@ -15,7 +18,7 @@ test "each symmetry that's news, but for the first few, at least doubles the shi
     motion = Motion { shape, orientation, right, down }
     if repeats.vouches_for(motion) { continue }
 
-    repeats.add(motion)
+    repeats.add(motion, any_picture())
     added.push(motion)
     shifts = added.size - repeats.examples.size
     expect repeats.examples.size <= 8
@@ -30,7 +33,7 @@ test "two half turns vouch for those that their shift leads to, and no other mot
   shape = Shape { width: 6, height: 2 }
   var repeats = Repeats.new(shape)
   for right in [1, 5] {
-    repeats.add(Motion { shape, orientation: :half_turn, right, down: 1 })
+    repeats.add(Motion { shape, orientation: :half_turn, right, down: 1 }, any_picture())
   }
 
   (orientation, right, down) = (each(Orientation.half_turn, :unchanged), each(0..6), each(0..2))

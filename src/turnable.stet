@@ -48,6 +48,25 @@ pub proof fn turns_compose<T: Turnable>(value: T, first: Orientation, second: Or
   claim value.turned(first).turned(second) == value.turned(first.then(second))
 }
 
+// Equal values are equal to the same things. Unlike `is_lawful`, this allows for floats, and says
+// nothing about turning. It rules out an `equals` that takes nearby values to be the same.
+pub spec fn compares_consistently<T: Turnable>() -> Bool {
+  opaque
+
+  every a: T {
+    every b: T {
+      if a == b {
+        b == a and every c: T { (a == c) == (b == c) }
+      }
+    }
+  }
+}
+
+pub proof fn equality_chains<T: Turnable>(a: T, b: T, c: T) {
+  require compares_consistently<T>()
+  claim if b == c { (a == b) == (a == c) }
+}
+
 // A NaN is the one value that isn't equal to itself.
 pub fn holds_nan<T: Turnable>(value: T) -> Bool { value != value }
 

@@ -1,0 +1,92 @@
+// Lemmas that a picture has each symmetry that its repeats vouch for.
+
+part of repeats
+
+// Each cell shows what the one that's this shift away does.
+spec fn repeats_by<T: Turnable>(picture: [T], shift: Motion) -> Bool {
+  picture.size == shift.shape.cell_count()
+    and every index in 0..picture.size { picture[shift.target(index)] == picture[index] }
+}
+
+spec fn shift_at(shape: Shape, slide: Int) -> Motion {
+  require 0 <= slide < shape.cell_count()
+
+  Cell { x: right, y: down } = shape.cell_at(slide)
+  Motion { shape, orientation: :unchanged, right, down }
+}
+
+spec fn all_repeat<T: Turnable>(picture: [T], shape: Shape, has_shift: [Bool]) -> Bool {
+  has_shift.size == shape.cell_count() and every slide in 0..has_shift.size {
+    not has_shift[slide] or repeats_by(picture, shift_at(shape, slide))
+  }
+}
+
+// Given one symmetry, the picture has another that turns values the same way just if it repeats by
+// the shift between them.
+proof fn like_symmetries_repeat<T: Turnable>(picture: [T], first: Motion, second: Motion) {
+  require compares_consistently<T>(), picture.size == first.shape.cell_count()
+  require first.shape == second.shape, first.orientation == second.orientation
+  require keeps(picture, first)
+
+  spec shift = shift_between(first, second)
+  claim keeps(picture, second) == repeats_by(picture, shift)
+
+  prove every index in 0..picture.size {
+    if repeats_by(picture, shift) { keeps_at(picture, second, index) }
+  } by {
+    like_motions_differ_by_shift(first, second, index)
+    prove keeps_at(picture, first, index)
+    equality_chains(
+      picture[second.target(index)],
+      picture[first.target(index)],
+      picture[index].turned(first.orientation),
+    )
+  }
+
+  prove every index in 0..picture.size {
+    if keeps(picture, second) { picture[shift.target(index)] == picture[index] }
+  } by {
+    source = first.inverse().target(index)
+    inverse_undoes(first.inverse(), index)
+    inverse_is_mutual(first)
+    like_motions_differ_by_shift(first, second, source)
+    prove keeps_at(picture, first, source) and keeps_at(picture, second, source)
+    equality_chains(
+      picture[shift.target(index)],
+      picture[index],
+      picture[source].turned(first.orientation),
+    )
+  }
+}
+
+proof fn repeats_add_up<T: Turnable>(picture: [T], slide: Int, shift: Motion) {
+  spec shape = shift.shape
+
+  require compares_consistently<T>(), shift.orientation is :unchanged
+  require 0 <= slide < shape.cell_count()
+  require repeats_by(picture, shift_at(shape, slide)), repeats_by(picture, shift)
+
+  spec sum = shift_at(shape, shift.target(slide))
+  claim repeats_by(picture, sum)
+
+  prove every index in 0..picture.size { picture[sum.target(index)] == picture[index] } by {
+    middle = shift_at(shape, slide).target(index)
+    shifts_add_up(slide, shift, index)
+    equality_chains(picture[sum.target(index)], picture[middle], picture[index])
+  }
+}
+
+proof fn shifts_add_up(slide: Int, shift: Motion, index: Int) {
+  spec shape = shift.shape
+
+  require shift.orientation is :unchanged
+  require 0 <= slide < shape.cell_count(), 0 <= index < shape.cell_count()
+
+  claim shift_at(shape, shift.target(slide)).target(index)
+    == shift.target(shift_at(shape, slide).target(index))
+
+  first = shift_at(shape, slide)
+  sum = shift_at(shape, shift.target(slide))
+  prove shift_between(first, sum) == shift
+  like_motions_differ_by_shift(first, sum, index)
+}
