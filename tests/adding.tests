@@ -57,6 +57,16 @@ test "adding a symmetry twice declares it once" {
   expect grid.declared == [mirror]
 }
 
+test "a symmetry that was dropped in other words can be declared again" {
+  var grid = Grid<Int>.new(6, 1, 0)
+  for right in [1, 2, 4, 2] { grid.add(:shift(right, 0)) }
+  expect grid.declared == [:shift(1, 0), :shift(2, 0), :shift(4, 0)]
+  grid.relax(:shift(2, 0))
+  expect grid.declared == [:shift(1, 0)]
+  grid.add(:shift(4, 0))
+  expect grid.declared == [:shift(1, 0), :shift(4, 0)]
+}
+
 test "a problem explains itself" {
   expect "{Problem.conflicts([Conflict { cells: [Cell { x: 1, y: 0 }] }])}"
     == "the symmetry doesn't hold at 1 cell"
