@@ -21,6 +21,7 @@
 15. A fill's time grows with the rectangle's cells, and not with the grid's. It asks nothing of a value's type beyond `Turnable`.
 16. For values that turn consistently, floats and vectors included, asking about a list of candidates gives just what asking about each one in turn would, in the same order and words, with any repeats.
 17. Asking about candidates changes nothing and never fails. Its time grows with the cells plus the candidates, and not with their product, and is under five seconds for a million of them on 1024 by 1024 numbers or arrows. A short list takes about as long as asking about each in turn. It asks nothing of a value's type beyond `Turnable`.
+18. Adding a symmetry that's already enforced doesn't get slower as more are declared. A million of them take under five seconds.
 
 ## Other rules
 - Symmetries wrap, but reads and writes don't: `get` returns none outside the grid, and `set` fails. So does a fill with a corner outside, which names that corner, or the one given first if both are.

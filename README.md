@@ -61,7 +61,11 @@ Everything wraps around the grid's edges. So a mirror that's off the middle also
 | `matching_cells(x, y)`, `representatives()` | Lists the cells of one set, or one cell of each set. |
 | `width()`, `height()`, `stored_count()`, `declared` | Describe the grid. |
 
-A refused call fails with a `Problem`. A grid has from 1 to 4,294,967,295 cells. Making a grid, `add` and `relax` take time in proportion to the cells times the symmetries, and expand the grid while they work. A symmetry that follows from those before it costs almost nothing. Four million cells with two symmetries take about 0.4 s. Besides its values, a grid keeps 8 bytes for each cell and 8 for each set, which its copies share.
+A refused call fails with a `Problem`. A grid has from 1 to 4,294,967,295 cells. Making a grid, `add` and `relax` take time in proportion to the cells times the symmetries, and expand the grid while they work. A symmetry that follows from those before it costs almost nothing. Four million cells with two symmetries take about 0.4 s.
+
+Adding a symmetry that's already enforced takes about the same time on average, however large the grid is and however many are declared. A million of them, one at a time, take about 0.2 s.
+
+Besides its values, a grid keeps 8 bytes for each cell and 8 for each set, which its copies share. Each copy has its own list of what's declared, and an index of that list.
 
 ## Filling
 A fill is done in full, or refused with nothing changed. Each of its cells has to accept the value as it would from `set`. It also fails, with `:value_clashes(first, second)`, if two of its cells match and one would have to show the value turned. So a rectangle with cells that face each other across a vertical mirror can be filled with north arrows, but not with east ones. Numbers and `none` never clash.
@@ -150,6 +154,7 @@ Random writes, fills, additions, relaxations and findings are compared with a mo
 - The order of conflicts and of their cells, and that no cell is listed twice.
 - That `find_symmetries` keeps to the order and the wordings above, and lists nothing that follows from earlier entries. Its speed is tested on ten large patterns.
 - The speed of `symmetries_among`, with a million candidates on each of 19 large grids. That a short list is as quick as it would be one candidate at a time was only measured by hand.
+- The speed of adding what's already enforced, with a million symmetries on each of five grids.
 - Which wordings `relax` takes as the same, and that it drops no other symmetry.
 - That `generate` asks once for each set, and names the first cell that it refuses.
 - Which problem a grid that isn't made fails with, apart from an import's conflicts and `generate`'s, and each problem's message.

@@ -36,11 +36,16 @@ const plain_passes = 32
 
 pub type Grid<T: Turnable> {
   pub readonly declared: List<Symmetry>,
-  layout: Frozen<Layout>,  // Copies of a grid share this, so an undo history holds only values.
+  layout: Frozen<Layout>,  // Copies of a grid share this, which keeps an undo history small.
   values: List<T>,         // One for each of the layout's sets.
+
+  // What's declared, so that `add` needn't search the list. It isn't Frozen, since in a server's
+  // request or in JavaScript each change would then copy it.
+  wordings: Set<Symmetry>,
 }
   claim is_layout_for(@layout.value, @declared) and @values.size == @layout.sets.size
   claim if is_lawful<T>() { suit(@values, @layout.value) }
+  claim every symmetry: Symmetry { @wordings.has(symmetry) == @declared.has(symmetry) }
 
 // The rule that the package exists for. It holds of every grid, whatever calls made it.
 pub proof fn has_every_declared_symmetry<T: Turnable>(grid: Grid<T>) {
@@ -157,7 +162,7 @@ pub fn Grid.generate(
     values.push(value)
   }
 
-  Grid { declared: copy declared, layout: Frozen.of(layout), values }
+  Grid { declared: copy declared, wordings: Set.of(declared), layout: Frozen.of(layout), values }
 }
 
 pub fn Grid.width(self) -> Int { @layout.shape.width }
@@ -364,9 +369,10 @@ pub fn Grid.add(edit self, symmetry: Symmetry) fails Problem {
   }
 
   proof if is_lawful<T>() { has_every_declared_symmetry(self) }
-  if @declared.has(symmetry) { return }
+  if @wordings.has(symmetry) { return }
   if @enforces(symmetry) {
     @declared.push(symmetry)
+    @wordings.add(symmetry)
   } else {
     self = from_picture(@picture(), @layout.shape, copy @declared + [symmetry])
   }
@@ -423,6 +429,7 @@ pub fn Grid.relax(edit self, symmetry: Symmetry) fails Problem {
   }
 
   self = Grid {
+    wordings: Set.of(kept),
     declared: kept,
     values: pictures.pack(@picture(), layout),
     layout: Frozen.of(layout),
@@ -561,6 +568,7 @@ fn from_picture<T: Turnable>(picture: [T], shape: Shape, declared: [Symmetry]) -
   if not conflicts.is_empty() { fail :conflicts(conflicts) }
   Grid {
     declared: copy declared,
+    wordings: Set.of(declared),
     values: pictures.pack(picture, layout),
     layout: Frozen.of(layout),
   }
