@@ -1,7 +1,7 @@
 # Notes
 
 ## Open questions about the spec
-- What should a fill do if the symmetries don't let all of its rectangle show the value? An east arrow can't be on a vertical mirror line, or on both sides of it in cells that match. The ticket doesn't say, and any such fill would break rule 1, 4 or 13. So for now the whole fill is refused. Two matching cells are reported by a new problem, `:value_clashes`, since `:value_not_symmetric` blames a mirror line or a center, and `:conflicts` lists whole sets, which takes time that grows with the grid.
+None.
 
 ## Rules that must always hold
 1. The grid that I see has every symmetry that I declared, with arrows turned to match.
@@ -25,7 +25,7 @@
 
 ## Other rules
 - Symmetries wrap, but reads and writes don't: `get` returns none outside the grid, and `set` fails. So does a fill with a corner outside, which names that corner, or the one given first if both are.
-- A fill that's inside the grid is refused at the first cell, in reading order, that can't take the value or clashes with an earlier one. So a NaN names the top left cell, and a clash names the rectangle's first cell of that set and then the one that clashes with it.
+- A fill whose cells can't all show the value is refused whole. If it's inside the grid, it's refused at the first cell, in reading order, that can't take the value or clashes with an earlier one. So a NaN names the top left cell, and a clash names the rectangle's first cell of that set and then the one that clashes with it.
 - A point, a shift or a glide's distance may be any distance outside the grid, and wraps into it.
 - Wrapping can make a second mirror line, or more turning centers, half the grid away. In a row of 6 with a mirror through cell 1, cell 4 refuses an east arrow too.
 - Rows and columns can be exchanged only on a square grid, even if another grid repeats a square tile. Cells are square, so turns are by a quarter or a half.

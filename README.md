@@ -54,7 +54,7 @@ Everything wraps around the grid's edges. So a mirror that's off the middle also
 | `rows()` | Returns the expanded grid. To save a grid, keep this and `declared`. |
 | `add(symmetry)` | Declares another symmetry, or fails with `:conflicts(list)`. |
 | `conflicts(symmetry)` | Returns that list without adding anything. Each conflict has the cells of one set that don't agree. |
-| `relax(symmetry)` | Drops a declared symmetry. |
+| `relax(symmetry)` | Drops a declared symmetry, in every wording. If `:shift(3, 0)` and `:shift(-3, 0)` are both declared, relaxing one drops both, and relaxing the other then fails with `:not_declared`. |
 | `find_symmetries()` | Returns a short list from which every symmetry of the visible values follows. It can all be added with no conflict. |
 | `has_symmetry(symmetry)`, `symmetries_among(candidates)` | Says which symmetries the values have now. Candidates come back in the order and the words that you gave, with any repeats. `usual_candidates()` lists some to try. |
 | `enforces(symmetry)` | Says whether the declared symmetries imply this one, even for values with a direction. So `:shift(1, 0)` doesn't enforce a mirror, though a grid of numbers then always has it. |
@@ -109,6 +109,8 @@ Tile is Turnable {
 test "tiles turn consistently" (tile: Tile) { expect symgrid.turns_consistently(tile) }
 ```
 Keep that test. The grid trusts two rules, and can't keep its symmetry without them: `:unchanged` changes nothing, and two turns in a row have the effect of their combination.
+
+**An angle that's kept as a float breaks those rules,** through rounding. If a mirror turns `degrees` to `180.0 - degrees`, then 0.1 degrees can read back as 0.09999999999999432, and nothing warns you. Keep a `Vector` or a whole number instead.
 
 To turn a step or an offset, `orientation.apply(x, y)` returns where it points afterward. It requires that a coordinate which it negates isn't `Int.min_value()`, whose opposite doesn't fit in an Int, and panics if it is. So give such a field a range, as in `Int where it > Int.min_value()`.
 

@@ -29,6 +29,12 @@ test "a symmetry is relaxed however it's worded" {
   expect grid.declared == []
 }
 
+test "relaxing one wording drops the other, which then can't be relaxed" {
+  var grid = Grid<Int>.new(8, 1, 0, [:shift(3, 0), :shift(-3, 0)])
+  grid.relax(:shift(3, 0))
+  expect grid.relax(:shift(-3, 0)) fails :not_declared(:shift(-3, 0))
+}
+
 test "only a declared symmetry can be relaxed" {
   var grid = Grid<Int>.new(4, 2, 0, [left_right, top_bottom])
   expect grid.relax(:half_turn(:middle)) fails :not_declared(:half_turn(:middle))
