@@ -12,7 +12,7 @@ import ./shape { Cell, Shape }
 import ./symmetry {
   Motion, inverse_is_mutual, inverse_undoes, like_motions_differ_by_shift, shift_between,
 }
-import ./turnable { Turnable, compares_consistently, equality_chains }
+import ./turnable { Turnable, compares_consistently }
 
 pub type Repeats {
   pub readonly shape: Shape,
@@ -66,7 +66,6 @@ pub fn Repeats.add<T: Turnable>(edit self, motion: Motion, picture: ProofOnly<[T
     if not @has_shift[start] { continue }
     var slide = start
     for _ in 0..@shape.cell_count() {
-      invariant @has_shift.size == @shape.cell_count()
       invariant 0 <= slide < @has_shift.size and @has_shift[slide]
       invariant if is_sound { all_repeat(picture, @shape, @has_shift) }
 

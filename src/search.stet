@@ -56,7 +56,6 @@ pub fn symmetries_among<T: Turnable>(
 
   var found = List<Symmetry>(), sieve = Sieve.new(shape), repeats = Repeats.new(shape)
   for done, candidate in candidates {
-    invariant sieve.shape == shape and repeats.shape == shape
     invariant if compares_consistently<T>() { repeats.hold_of(picture) }
     invariant are_those_among(found, picture, shape, candidates[..done])
 

@@ -62,11 +62,6 @@ pub spec fn compares_consistently<T: Turnable>() -> Bool {
   }
 }
 
-pub proof fn equality_chains<T: Turnable>(a: T, b: T, c: T) {
-  require compares_consistently<T>()
-  claim if b == c { (a == b) == (a == c) }
-}
-
 // A NaN is the one value that isn't equal to itself.
 pub fn holds_nan<T: Turnable>(value: T) -> Bool { value != value }
 

@@ -18,6 +18,8 @@ pub proof fn some_family_includes(motion: Motion) {
 
   // So is one on a diagonal.
   if motion.orientation is :diagonal_mirror { reflection_is_included(:diagonal, motion) }
+
+  // And so is one on an antidiagonal, which is the last case.
   if motion.orientation is :antidiagonal_mirror { reflection_is_included(:antidiagonal, motion) }
 }
 

@@ -35,12 +35,6 @@ proof fn like_symmetries_repeat<T: Turnable>(picture: [T], first: Motion, second
     if repeats_by(picture, shift) { keeps_at(picture, second, index) }
   } by {
     like_motions_differ_by_shift(first, second, index)
-    prove keeps_at(picture, first, index)
-    equality_chains(
-      picture[second.target(index)],
-      picture[first.target(index)],
-      picture[index].turned(first.orientation),
-    )
   }
 
   prove every index in 0..picture.size {
@@ -50,12 +44,6 @@ proof fn like_symmetries_repeat<T: Turnable>(picture: [T], first: Motion, second
     inverse_undoes(first.inverse(), index)
     inverse_is_mutual(first)
     like_motions_differ_by_shift(first, second, source)
-    prove keeps_at(picture, first, source) and keeps_at(picture, second, source)
-    equality_chains(
-      picture[shift.target(index)],
-      picture[index],
-      picture[source].turned(first.orientation),
-    )
   }
 }
 
@@ -70,9 +58,7 @@ proof fn repeats_add_up<T: Turnable>(picture: [T], slide: Int, shift: Motion) {
   claim repeats_by(picture, sum)
 
   prove every index in 0..picture.size { picture[sum.target(index)] == picture[index] } by {
-    middle = shift_at(shape, slide).target(index)
     shifts_add_up(slide, shift, index)
-    equality_chains(picture[sum.target(index)], picture[middle], picture[index])
   }
 }
 
