@@ -73,9 +73,9 @@ A fill is done in full, or refused with nothing changed. Each of its cells has t
 While it works, a fill keeps a list of its cells, and if they might clash, a table of their sets. A million cells take about 2 ms for a number, and up to about 0.1 s for arrows that need the table.
 
 ## Trying candidates
-`has_symmetry` takes up to one pass over the grid, so ask about many candidates with one call of `symmetries_among`. Its time grows roughly with the cells plus the candidates, whatever the grid shows. A million candidates on a 1024 by 1024 grid of numbers or arrows take up to about 0.5 s.
+`has_symmetry` takes up to one pass over the grid, so ask about many candidates with one call of `symmetries_among`. Its time grows roughly with the cells plus the candidates, whatever the grid shows. A million candidates on a 1024 by 1024 grid of numbers or arrows take about 0.1 to 0.3 s.
 
-It tries each candidate in turn until that has cost 32 passes, so a short list needs no setting up. After that, it expands the grid while it works, and needs 4 more bytes for each cell.
+It tries each candidate in turn for as long as that's cheap, so a short list seldom needs any setting up. After that, it expands the grid while it works, and needs 4 more bytes for each cell.
 
 ## Finding
 `find_symmetries` looks only at the visible values, and never fails. Its list is as if you went through all the symmetries that the grid has, in this order, and kept each one that those kept so far wouldn't enforce:

@@ -30,10 +30,6 @@ pub type Orientation = orientations.Orientation
 pub type Arrow = turnable.Arrow
 pub type Vector = turnable.Vector
 
-// How many passes over the grid `symmetries_among` spends before it sets up a search. The search
-// can cost about as many, so with fewer, a short list could take longer than it has to.
-const plain_passes = 32
-
 pub type Grid<T: Turnable> {
   pub readonly declared: List<Symmetry>,
   layout: Frozen<Layout>,  // Copies of a grid share this, which keeps an undo history small.
@@ -469,11 +465,12 @@ pub fn Grid.symmetries_among(self, candidates: [Symmetry]) -> List<Symmetry> {
 
   // Trying each in turn needs no setting up, so that goes on for as long as it's cheap.
   cells = @layout.places.size
+  budget = cells * passes_before_search(candidates.size)
   var found = List<Symmetry>(), compared = 0
   for done, candidate in candidates {
     invariant search.are_those_among(found, @expanded(), @layout.shape, candidates[..done])
 
-    if compared >= plain_passes * cells {
+    if compared >= budget {
       return found + search.symmetries_among(@picture(), @layout.shape, candidates[done..])
     }
 
@@ -512,6 +509,12 @@ pub fn turns_consistently<T: Turnable>(value: T) -> Bool {
   claim result == turnable.keeps_turning_rules(value)
 
   turnable.turns_consistently(value)
+}
+
+// A search can cost a dozen passes over the grid, so a short list is given long enough that it
+// wouldn't notice one. The usual candidates always make a short list.
+fn passes_before_search(candidate_count: Int) -> Int {
+  if candidate_count <= 4096 { 32 } else { 4 }
 }
 
 fn Grid.shown_at(self, index: Int) -> T {
