@@ -73,3 +73,35 @@ test "a problem explains itself" {
   expect "{Problem.does_not_fit(:quarter_turn(:middle), :needs_square_grid)}"
     == "quarter_turn(middle) needs a square grid"
 }
+
+test "a symmetry that a grid was given twice stays twice, until it's relaxed once" {
+  twice: List<Symmetry> = [:shift(2, 0), :shift(2, 0)]
+  var grid = Grid<Int>.new(6, 1, 0, twice)
+  expect grid.declared == twice and grid.stored_count() == 2
+  grid.add(:shift(2, 0))
+  expect grid.declared == twice
+  grid.relax(:shift(2, 0))
+  expect grid.declared == [] and grid.stored_count() == 6
+}
+
+test "a grid and its copy each declare just what's added to them" {
+  var first = Grid<Int>.new(6, 1, 0, [:shift(1, 0)])
+  var second = copy first
+  second.add(:shift(2, 0))
+  expect first.declared == [:shift(1, 0)]
+  first.add(:shift(3, 0))
+  first.add(:shift(2, 0))
+  expect first.declared == [:shift(1, 0), :shift(3, 0), :shift(2, 0)]
+  expect second.declared == [:shift(1, 0), :shift(2, 0)]
+}
+
+test "a symmetry that conflicts can't be added, but generate can force it" {
+  row: List<Int> = [1, 2, 3, 4, 4, 3, 2, 1]
+  var grid = Grid<Int>.from_rows([row], [mirror])
+  expect grid.add(:shift(4, 0)) fails :conflicts(conflicts)
+    and coordinates(conflicts)
+      == [[(0, 0), (3, 0), (4, 0), (7, 0)], [(1, 0), (2, 0), (5, 0), (6, 0)]]
+
+  forced = Grid<Int>.generate(8, 1, [mirror, :shift(4, 0)], cell => row[cell.x])
+  expect forced.rows() == [[1, 2, 2, 1, 1, 2, 2, 1]] and forced.stored_count() == 2
+}

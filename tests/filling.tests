@@ -90,6 +90,15 @@ test "cells that face each other across a mirror can't both be filled with an ea
   expect grid.rows() == [[:north, :north, :north, :north]]
 }
 
+test "a fill across two mirrors is refused for whichever it comes to first" {
+  var grid = Grid<Arrow?>.new(3, 2, none, [:mirror(:horizontal, :middle), mirror])
+  expect grid.fill(0, 0, 2, 1, :east) fails :value_not_symmetric(Cell { x: 1, y: 0 })
+  expect grid.fill(0, 0, 2, 1, :north) fails :value_clashes(first, second)
+    and (first, second) == (Cell { x: 0, y: 0 }, Cell { x: 0, y: 1 })
+  grid.fill(0, 0, 0, 1, :east)
+  expect grid.rows() == [[:east, none, :west], [:east, none, :west]]
+}
+
 test "a fill can cross a glide line until it meets its own image" {
   var grid = Grid<Arrow?>.new(4, 2, none, [:glide(:horizontal, :middle, 2)])
   grid.fill(0, 0, 1, 1, :north)
