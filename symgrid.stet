@@ -8,9 +8,12 @@ must terminate
 
 part src/proofs/grid
 
+import ./src/declaration {
+  all_fit, are_conflicts, declared_or_all_motions, is_layout_for, layout_for, names_misfit,
+}
 import ./src/layout as layouts { CellSet, Layout, Place, are_related, imply, leads }
 import ./src/orientation as orientations
-import ./src/picture as pictures { has, has_all, keeps, keeps_all, lists_torn_cells, suit }
+import ./src/picture as pictures { has, has_all, keeps, keeps_all, suit }
 import ./src/problem as problems
 import ./src/search
 import ./src/shape as shapes { Shape, is_allowed_size, is_between }
@@ -577,28 +580,6 @@ fn from_picture<T: Turnable>(picture: [T], shape: Shape, declared: [Symmetry]) -
   }
 }
 
-fn layout_for(shape: Shape, declared: [Symmetry]) -> Layout fails Problem {
-  claim succeeds == all_fit(declared, shape)
-  claim if fails problem { names_misfit(problem, declared, shape) }
-  claim if succeeds { result.shape == shape and is_layout_for(result, declared) }
-
-  var motions = List<Motion>()
-  for done, symmetry in declared {
-    invariant motions.size == done
-    invariant every at in 0..done {
-      Motion.of(declared[at], shape) returns motion and motion == motions[at]
-    }
-
-    motions.push(motion_for(symmetry, shape))
-  }
-
-  Layout.new(shape, motions)
-}
-
-fn motion_for(symmetry: Symmetry, shape: Shape) -> Motion fails Problem {
-  Motion.of(symmetry, shape) catch misfit { fail :does_not_fit(symmetry, misfit) }
-}
-
 // What a set has to store for its cell at this place to show the value.
 fn stored_for<T: Turnable>(value: T, place: Place) -> T {
   value.turned(place.orientation.inverse())
@@ -695,43 +676,6 @@ spec fn joined<T: Turnable>(rows: [List<T>], shape: Shape) -> [T] {
   require shape_of(rows) == some(shape)
 
   range_list(0, shape.cell_count()).map(index => rows[index / shape.width][index % shape.width])
-}
-
-spec fn all_fit(declared: [Symmetry], shape: Shape) -> Bool {
-  every symmetry in declared { Motion.of(symmetry, shape) succeeds }
-}
-
-spec fn names_misfit(problem: Problem, declared: [Symmetry], shape: Shape) -> Bool {
-  problem is :does_not_fit(symmetry, misfit)
-    and declared.has(symmetry)
-    and misfit_of(symmetry, shape) == some(misfit)
-}
-
-spec fn are_conflicts<T: Turnable>(
-  listed: [Conflict],
-  picture: [T],
-  shape: Shape,
-  declared: [Symmetry],
-) -> Bool {
-  any layout: Layout {
-    layout.shape == shape
-      and is_layout_for(layout, declared)
-      and lists_torn_cells(listed, picture, layout)
-      and pictures.are_grouped_by_set(listed, layout)
-  }
-}
-
-// The layout's motions imply every symmetry, and each is that of a symmetry or its inverse.
-spec fn is_layout_for(layout: Layout, declared: [Symmetry]) -> Bool {
-  (every symmetry in declared {
-    Motion.of(symmetry, layout.shape) returns motion and imply(layout.motions, motion)
-  })
-    and every motion in layout.motions {
-      any symmetry in declared {
-        Motion.of(symmetry, layout.shape) returns other
-          and (motion == other or motion == other.inverse())
-      }
-    }
 }
 
 // No sequence of motions that takes the cell back to itself changes the value.
