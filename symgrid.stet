@@ -11,12 +11,16 @@ part src/proofs/grid
 import ./src/declaration {
   all_fit, are_conflicts, declared_or_all_motions, is_layout_for, layout_for, names_misfit,
 }
-import ./src/layout as layouts { CellSet, Layout, Place, are_related, imply, leads }
+import ./src/layout as layouts { Layout, are_related, imply }
 import ./src/orientation as orientations
 import ./src/picture as pictures { has, has_all, keeps, keeps_all, suit }
 import ./src/problem as problems
 import ./src/search
 import ./src/shape as shapes { Shape, is_allowed_size, is_between }
+import ./src/storing {
+  check_fill, check_value, is_unchanged_between, is_unsuitable, names_obstacle, stored_for,
+  stored_value_suits, suits_rectangle,
+}
 import ./src/symmetry as symmetries { Motion, misfit_of, orientation_of }
 import ./src/turnable { compares_consistently, is_lawful }
 
@@ -192,7 +196,7 @@ pub fn Grid.set(edit self, x: Int, y: Int, value: T) fails Problem {
   claim if fails { identical(self, old self) }
   claim @declared == old @declared and identical(@layout, old @layout)
   claim if is_lawful<T>() {
-    succeeds == (is_inside and is_unchanged_in_place(value, @layout.motions, index))
+    succeeds == (is_inside and is_unchanged_between(value, @layout.motions, index, index))
   }
 
   claim if not is_inside { fails :outside(blamed) and blamed == Cell { x, y } }
@@ -260,14 +264,6 @@ pub fn Grid.fill(edit self, from_x: Int, from_y: Int, to_x: Int, to_y: Int, valu
 
   indexes = @layout.shape.indexes_between(from, to)
   check_fill(value, @layout.value, indexes)
-  prove every one in indexes {
-    every other in indexes {
-      if is_lawful<T>() { is_unchanged_between(value, @layout.motions, one, other) }
-    }
-  } by {
-    alike_cells_agree(value, @layout.value, one, other)
-  }
-
   for done, index in indexes {
     invariant @values.size == @layout.sets.size
     invariant if is_lawful<T>() { suit(@values, @layout.value) }
@@ -580,70 +576,6 @@ fn from_picture<T: Turnable>(picture: [T], shape: Shape, declared: [Symmetry]) -
   }
 }
 
-// What a set has to store for its cell at this place to show the value.
-fn stored_for<T: Turnable>(value: T, place: Place) -> T {
-  value.turned(place.orientation.inverse())
-}
-
-// Fails unless all the cells can show the value at once.
-fn check_fill<T: Turnable>(value: T, layout: Layout, indexes: [Int]) fails Problem {
-  proved require not indexes.is_empty()
-  proved require every index in indexes { 0 <= index < layout.places.size }
-  claim if is_lawful<T>() and succeeds {
-    every index in indexes { can_store(value, layout, index) }
-  }
-
-  claim if is_lawful<T>() and succeeds {
-    every one in indexes {
-      every other in indexes { store_alike(value, layout, one, other) }
-    }
-  }
-
-  claim if is_lawful<T>() and fails problem {
-    any one in indexes {
-      any other in indexes { blames(problem, value, layout, one, other) }
-    }
-  }
-
-  // Cells that all store the same value can't clash, and then the Map would be most of the cost.
-  usual = stored_for(value, layout.places[indexes[0]])
-  may_clash = indexes.any(index => stored_for(value, layout.places[index]) != usual)
-
-  var first_by_set = Map<u32, Int>()
-  for done, index in indexes {
-    invariant every set, first in first_by_set {
-      indexes.has(first) and layout.places[first].set == set
-    }
-
-    invariant every earlier in indexes[..done] { can_store(value, layout, earlier) }
-    invariant if may_clash and is_lawful<T>() {
-      every earlier in indexes[..done] {
-        first_by_set.get(layout.places[earlier].set) is some(first)
-          and store_alike(value, layout, first, earlier)
-      }
-    }
-
-    place = layout.places[index]
-    stored = stored_for(value, place)
-    cell = layout.shape.cell_at(index)
-    proof if is_lawful<T>() { stored_value_suits(layout, index, value) }
-    check_value(stored, layout.sets[place.set], cell)
-    if not may_clash { continue }
-
-    first = first_by_set.get_or_insert(place.set, index)
-    if stored != stored_for(value, layout.places[first]) {
-      proof if is_lawful<T>() { clash_is_real(value, layout, first, index) }
-      fail :value_clashes(layout.shape.cell_at(first), cell)
-    }
-  }
-}
-
-// Fails unless the value can be stored for the set. The cell is the one to blame.
-fn check_value<T: Turnable>(stored: T, set: CellSet, cell: Cell) fails Problem {
-  if turnable.holds_nan(stored) { fail :not_a_number(cell) }
-  if not turnable.is_fixed_by(stored, set.fixed_by) { fail :value_not_symmetric(cell) }
-}
-
 // The claims above are written in these terms.
 
 // What every cell shows, in reading order.
@@ -676,79 +608,4 @@ spec fn joined<T: Turnable>(rows: [List<T>], shape: Shape) -> [T] {
   require shape_of(rows) == some(shape)
 
   range_list(0, shape.cell_count()).map(index => rows[index / shape.width][index % shape.width])
-}
-
-// No sequence of motions that takes the cell back to itself changes the value.
-spec fn is_unchanged_in_place<T: Turnable>(value: T, motions: [Motion], index: Int) -> Bool {
-  every turn: Orientation {
-    not leads(motions, index, index, turn) or value.turned(turn) == value
-  }
-}
-
-// No sequence of motions that takes one cell to the other changes the value.
-spec fn is_unchanged_between<T: Turnable>(value: T, motions: [Motion], from: Int, to: Int) -> Bool {
-  every turn: Orientation {
-    not leads(motions, from, to, turn) or value.turned(turn) == value
-  }
-}
-
-// That holds of any two of the rectangle's cells, and of each one with itself.
-spec fn suits_rectangle<T: Turnable>(value: T, layout: Layout, from: Cell, to: Cell) -> Bool {
-  every one in 0..layout.places.size {
-    every other in 0..layout.places.size {
-      not (is_between(layout.shape, one, from, to) and is_between(layout.shape, other, from, to))
-        or is_unchanged_between(value, layout.motions, one, other)
-    }
-  }
-}
-
-spec fn names_obstacle<T: Turnable>(
-  problem: Problem,
-  value: T,
-  layout: Layout,
-  from: Cell,
-  to: Cell,
-) -> Bool {
-  any one in 0..layout.places.size {
-    any other in 0..layout.places.size {
-      is_between(layout.shape, one, from, to)
-        and is_between(layout.shape, other, from, to)
-        and blames(problem, value, layout, one, other)
-    }
-  }
-}
-
-// The symmetries change the value between these cells, which may be the same, and the problem names
-// them.
-spec fn blames<T: Turnable>(
-  problem: Problem,
-  value: T,
-  layout: Layout,
-  one: Int,
-  other: Int,
-) -> Bool {
-  0 <= one < layout.places.size
-    and 0 <= other < layout.places.size
-    and not is_unchanged_between(value, layout.motions, one, other)
-    and problem
-      == if one == other {
-        Problem.value_not_symmetric(layout.shape.cell_at(one))
-      } else {
-        Problem.value_clashes(layout.shape.cell_at(one), layout.shape.cell_at(other))
-      }
-}
-
-// The cell is the first of its set, and symmetries that leave it in place would change the value.
-spec fn is_unsuitable<T: Turnable>(
-  value: T,
-  cell: Cell,
-  shape: Shape,
-  declared: [Symmetry],
-) -> Bool {
-  any layout: Layout {
-    layout.shape == shape and is_layout_for(layout, declared) and any set in layout.sets {
-      shape.cell_at(set.first) == cell
-        and not is_unchanged_in_place(value, layout.motions, set.first)
-    }
-  }
 }
