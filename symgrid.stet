@@ -13,7 +13,7 @@ import ./src/declaration {
 }
 import ./src/layout as layouts { Layout, are_related, imply }
 import ./src/orientation as orientations
-import ./src/picture as pictures { has, has_all, keeps, keeps_all, suit }
+import ./src/picture as pictures { has, has_all, joined, keeps, shape_of, suit }
 import ./src/problem as problems
 import ./src/search
 import ./src/shape as shapes { Shape, is_allowed_size, is_between }
@@ -49,6 +49,11 @@ pub type Grid<T: Turnable> {
   claim is_layout_for(@layout.value, @declared) and @values.size == @layout.sets.size
   claim if is_lawful<T>() { suit(@values, @layout.value) }
   claim every symmetry: Symmetry { @wordings.has(symmetry) == @declared.has(symmetry) }
+
+// What every cell shows, in reading order. Most of the claims below are about this.
+pub spec fn Grid.expanded(self) -> [T] {
+  @layout.places.map(place => @values[place.set].turned(place.orientation))
+}
 
 // The rule that the package exists for. It holds of every grid, whatever calls made it.
 pub proof fn has_every_declared_symmetry<T: Turnable>(grid: Grid<T>) {
@@ -165,7 +170,7 @@ pub fn Grid.generate(
     values.push(value)
   }
 
-  Grid { declared: copy declared, wordings: Set.of(declared), layout: Frozen.of(layout), values }
+  assemble(copy declared, layout, values)
 }
 
 pub fn Grid.width(self) -> Int { @layout.shape.width }
@@ -423,12 +428,8 @@ pub fn Grid.relax(edit self, symmetry: Symmetry) fails Problem {
     declared_or_all_motions(@expanded(), layout, kept)
   }
 
-  self = Grid {
-    wordings: Set.of(kept),
-    declared: kept,
-    values: pictures.pack(@picture(), layout),
-    layout: Frozen.of(layout),
-  }
+  values = pictures.pack(@picture(), layout)
+  self = assemble(kept, layout, values)
 }
 
 // Whether every write will keep a symmetry, because it's declared or follows from those that are.
@@ -568,44 +569,19 @@ fn from_picture<T: Turnable>(picture: [T], shape: Shape, declared: [Symmetry]) -
   proof if is_lawful<T>() { declared_or_all_motions(picture, layout, declared) }
   conflicts = pictures.conflicts(picture, layout)
   if not conflicts.is_empty() { fail :conflicts(conflicts) }
-  Grid {
-    declared: copy declared,
-    wordings: Set.of(declared),
-    values: pictures.pack(picture, layout),
-    layout: Frozen.of(layout),
-  }
+
+  values = pictures.pack(picture, layout)
+  assemble(copy declared, layout, values)
 }
 
-// The claims above are written in these terms.
+// Every grid is put together here.
+fn assemble<T: Turnable>(
+  take declared: List<Symmetry>,
+  take layout: Layout,
+  take values: List<T>,
+) -> Grid<T> {
+  proved require is_layout_for(layout, declared) and values.size == layout.sets.size
+  proved require if is_lawful<T>() { suit(values, layout) }
 
-// What every cell shows, in reading order.
-pub spec fn Grid.expanded(self) -> [T] {
-  @layout.places.map(place => @values[place.set].turned(place.orientation))
-}
-
-spec fn enforces_just_what_it_has<T: Turnable>(grid: Grid<T>) -> Bool {
-  every symmetry: Symmetry { grid.enforces(symmetry) == grid.has_symmetry(symmetry) }
-}
-
-spec fn shows_and_declares<T: Turnable>(grid: Grid<T>, shown: Grid<T>, found: [Symmetry]) -> Bool {
-  grid.layout.shape == shown.layout.shape
-    and grid.expanded() == shown.expanded()
-    and every symmetry in found { grid.declared.has(symmetry) }
-}
-
-// Rows have a shape if they make a rectangle of an allowed size.
-spec fn shape_of<T: Turnable>(rows: [List<T>]) -> Shape? {
-  first = try rows.first()
-  if every row in rows { row.size == first.size } {
-    Shape.checked(first.size, rows.size)
-  } else {
-    none
-  }
-}
-
-// The rows' values, in reading order.
-spec fn joined<T: Turnable>(rows: [List<T>], shape: Shape) -> [T] {
-  require shape_of(rows) == some(shape)
-
-  range_list(0, shape.cell_count()).map(index => rows[index / shape.width][index % shape.width])
+  Grid { wordings: Set.of(declared), declared, layout: Frozen.of(layout), values }
 }

@@ -179,3 +179,20 @@ pub spec fn show<T: Turnable>(values: [T], layout: Layout, picture: [T]) -> Bool
       picture[index] == values[place.set].turned(place.orientation)
     }
 }
+
+// Rows have a shape if they make a rectangle of an allowed size.
+pub spec fn shape_of<T: Turnable>(rows: [List<T>]) -> Shape? {
+  first = try rows.first()
+  if every row in rows { row.size == first.size } {
+    Shape.checked(first.size, rows.size)
+  } else {
+    none
+  }
+}
+
+// The rows' values, in reading order.
+pub spec fn joined<T: Turnable>(rows: [List<T>], shape: Shape) -> [T] {
+  require shape_of(rows) == some(shape)
+
+  range_list(0, shape.cell_count()).map(index => rows[index / shape.width][index % shape.width])
+}
