@@ -8,6 +8,7 @@ must terminate
 
 part src/proofs/grid
 
+import ./src/candidates { sift }
 import ./src/declaration {
   all_fit, are_conflicts, declared_or_all_motions, is_layout_for, layout_for, names_misfit,
 }
@@ -51,9 +52,7 @@ pub type Grid<T: Turnable> {
   claim every symmetry: Symmetry { @wordings.has(symmetry) == @declared.has(symmetry) }
 
 // What every cell shows, in reading order. Most of the claims below are about this.
-pub spec fn Grid.expanded(self) -> [T] {
-  @layout.places.map(place => @values[place.set].turned(place.orientation))
-}
+pub spec fn Grid.expanded(self) -> [T] { pictures.expanded(@values, @layout.value) }
 
 // The rule that the package exists for. It holds of every grid, whatever calls made it.
 pub proof fn has_every_declared_symmetry<T: Turnable>(grid: Grid<T>) {
@@ -450,10 +449,13 @@ pub fn Grid.enforces(self, symmetry: Symmetry) -> Bool {
 pub fn Grid.has_symmetry(self, symmetry: Symmetry) -> Bool {
   claim result == has(@expanded(), @layout.shape, symmetry)
 
-  @cells_keeping(symmetry) == @layout.places.size
+  motion = Motion.of(symmetry, @layout.shape) catch _ { return false }
+  pictures.first_break(@values, @layout.value, motion) is none
 }
 
-// Returns the candidates that the grid has. Any or all of them can be added with no conflict.
+// Returns the candidates that the grid has, in their order and their words, with any repeats. If
+// the values' `equals` has a tolerance, it may also return some that `has_symmetry` and `add` would
+// refuse.
 pub fn Grid.symmetries_among(self, candidates: [Symmetry]) -> List<Symmetry> {
   claim if compares_consistently<T>() {
     result == candidates.filter(one => has(@expanded(), @layout.shape, one))
@@ -463,23 +465,7 @@ pub fn Grid.symmetries_among(self, candidates: [Symmetry]) -> List<Symmetry> {
   claim every one in candidates { not has(@expanded(), @layout.shape, one) or result.has(one) }
   claim every one in result { candidates.has(one) }
 
-  // Trying each in turn needs no setting up, so that goes on for as long as it's cheap.
-  cells = @layout.places.size
-  budget = cells * passes_before_search(candidates.size)
-  var found = List<Symmetry>(), compared = 0
-  for done, candidate in candidates {
-    invariant search.are_those_among(found, @expanded(), @layout.shape, candidates[..done])
-
-    if compared >= budget {
-      return found + search.symmetries_among(@picture(), @layout.shape, candidates[done..])
-    }
-
-    keeping = @cells_keeping(candidate)
-    if keeping == cells { found.push(candidate) }
-    compared += keeping
-  }
-
-  found
+  sift(@values, @layout.value, candidates)
 }
 
 // Returns a short list from which every symmetry of the visible values follows, whatever is
@@ -511,39 +497,16 @@ pub fn turns_consistently<T: Turnable>(value: T) -> Bool {
   turnable.turns_consistently(value)
 }
 
-// A search can cost a dozen passes over the grid, so a short list is given long enough that it
-// wouldn't notice one. The usual candidates always make a short list.
-fn passes_before_search(candidate_count: Int) -> Int {
-  if candidate_count <= 4096 { 32 } else { 4 }
-}
-
 fn Grid.shown_at(self, index: Int) -> T {
   require 0 <= index < @layout.places.size
 
-  place = @layout.places[index]
-  @values[place.set].turned(place.orientation)
-}
-
-// How many cells, in reading order, keep the symmetry before one breaks it. None do if it doesn't
-// fit.
-fn Grid.cells_keeping(self, symmetry: Symmetry) -> Int {
-  claim 0 <= result <= @layout.places.size
-  claim (result == @layout.places.size) == has(@expanded(), @layout.shape, symmetry)
-
-  motion = Motion.of(symmetry, @layout.shape) catch _ { return 0 }
-  for index in 0..@layout.places.size {
-    if @shown_at(motion.image(index)) != @shown_at(index).turned(motion.orientation) {
-      return index
-    }
-  }
-
-  @layout.places.size
+  pictures.shown_at(@values, @layout.value, index)
 }
 
 fn Grid.picture(self) -> List<T> {
   claim identical(result[..], @expanded())
 
-  List.filled_by(@layout.places.size, index => @shown_at(index))
+  pictures.unpack(@values, @layout.value)
 }
 
 fn from_picture<T: Turnable>(picture: [T], shape: Shape, declared: [Symmetry]) -> Grid<T>

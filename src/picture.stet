@@ -1,5 +1,5 @@
 // A picture is an expanded grid: a value for every cell, in reading order. This compares one with a
-// layout, and packs it into a value for each set.
+// layout, packs it into a value for each set, and reads it back from those.
 
 part proofs/picture
 
@@ -28,6 +28,40 @@ pub fn pack<T: Turnable>(picture: [T], layout: Layout) -> List<T> {
   }
 
   layout.sets.map(set => picture[set.first])
+}
+
+pub fn unpack<T: Turnable>(values: [T], layout: Layout) -> List<T> {
+  proved require values.size == layout.sets.size
+  claim identical(result[..], expanded(values, layout))
+
+  List.filled_by(layout.places.size, index => shown_at(values, layout, index))
+}
+
+// Reads one cell of a packed picture.
+pub fn shown_at<T: Turnable>(values: [T], layout: Layout, index: Int) -> T {
+  proved require values.size == layout.sets.size
+  require 0 <= index < layout.places.size
+
+  place = layout.places[index]
+  values[place.set].turned(place.orientation)
+}
+
+// Returns the index of the first cell of a packed picture whose image doesn't show its value,
+// turned. There's none if the picture has the symmetry.
+pub fn first_break<T: Turnable>(values: [T], layout: Layout, motion: Motion) -> Int? {
+  proved require values.size == layout.sets.size and motion.shape == layout.shape
+  claim (result is none) == keeps(expanded(values, layout), motion)
+  claim if result is some(index) { 0 <= index < layout.places.size }
+
+  for index in 0..layout.places.size {
+    image = motion.image(index)
+    if shown_at(values, layout, image)
+        != shown_at(values, layout, index).turned(motion.orientation) {
+      return index
+    }
+  }
+
+  none
 }
 
 // Returns the sets whose cells no one value could show as the picture has them.
@@ -100,6 +134,13 @@ fn torn_sets<T: Turnable>(picture: [T], layout: Layout) -> List<Bool> {
 }
 
 // The claims above, and Grid's, are written in these terms.
+
+// The picture that a value for each set makes.
+pub spec fn expanded<T: Turnable>(values: [T], layout: Layout) -> [T] {
+  require values.size == layout.sets.size
+
+  layout.places.map(place => values[place.set].turned(place.orientation))
+}
 
 // The cell's image shows the cell's value, turned.
 pub spec fn keeps_at<T: Turnable>(picture: [T], motion: Motion, index: Int) -> Bool {

@@ -1,4 +1,4 @@
-// Finds a few symmetries of a picture from which all of its others follow, or all those in a list.
+// Finds a few symmetries of a picture from which all of its others follow.
 
 part proofs/search
 
@@ -6,11 +6,10 @@ import ./family { Family, some_family_includes, turning_families }
 import ./layout as layouts { Layout, can_turn, imply }
 import ./orientation { Orientation, OrientationSet, is_generated }
 import ./picture as pictures { has, has_all, keeps, keeps_all }
-import ./repeats { Repeats, vouched_motion_is_kept }
 import ./shape { Shape }
 import ./sieve { Sieve }
 import ./symmetry { Motion, Symmetry, orientation_of, shift_between, suits }
-import ./turnable { Turnable, compares_consistently, is_lawful }
+import ./turnable { Turnable, is_lawful }
 
 // Returns each of the picture's symmetries that doesn't follow from those before it.
 pub fn find_symmetries<T: Turnable>(picture: [T], shape: Shape) -> List<Symmetry> {
@@ -41,37 +40,6 @@ pub fn find_symmetries<T: Turnable>(picture: [T], shape: Shape) -> List<Symmetry
   }
 
   proof if is_lawful<T>() { list_misses_nothing(picture, shape, found, turns) }
-  found
-}
-
-// Returns the candidates that the picture has. However many there are, only a few dozen take a pass
-// over it: the sieve soon learns to refuse the wrong ones, and the repeats to vouch for the rest.
-pub fn symmetries_among<T: Turnable>(
-  picture: [T],
-  shape: Shape,
-  candidates: [Symmetry],
-) -> List<Symmetry> {
-  proved require picture.size == shape.cell_count()
-  claim are_those_among(result, picture, shape, candidates)
-
-  var found = List<Symmetry>(), sieve = Sieve.new(shape), repeats = Repeats.new(shape)
-  for done, candidate in candidates {
-    invariant if compares_consistently<T>() { repeats.hold_of(picture) }
-    invariant are_those_among(found, picture, shape, candidates[..done])
-
-    motion = Motion.of(candidate, shape) catch _ { continue }
-    proof if compares_consistently<T>() and repeats.vouches_for(motion) {
-      vouched_motion_is_kept(repeats, picture, motion)
-    }
-
-    if not repeats.vouches_for(motion) {
-      if not sieve.passes(picture, motion) { continue }
-      repeats.add<T>(motion, proof_only(picture))
-    }
-
-    found.push(candidate)
-  }
-
   found
 }
 
@@ -125,20 +93,6 @@ fn first_in<T: Turnable>(family: Family, picture: [T], edit sieve: Sieve) -> Sym
   }
 
   none
-}
-
-// Those found are the candidates that the picture has, in their order. Only a type that doesn't
-// compare consistently can get any other candidates among them.
-pub spec fn are_those_among<T: Turnable>(
-  found: [Symmetry],
-  picture: [T],
-  shape: Shape,
-  candidates: [Symmetry],
-) -> Bool {
-  (every one in found { candidates.has(one) })
-    and (every one in candidates { not has(picture, shape, one) or found.has(one) })
-    and (not compares_consistently<T>()
-      or found == candidates.filter(one => has(picture, shape, one)))
 }
 
 // A layout that can show the picture, and implies the found symmetries, implies all that it has.
