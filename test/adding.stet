@@ -3,30 +3,23 @@
 
 import random
 import symgrid { Axis, Grid, Point, Symmetry }
-import tasks
+import ./support/checks { check, in_time }
 
 const side = 1024
 
-data WrongAnswer { step: Text }
-data Stopped { step: Text, reason: Text }
-
 // Returns the grid with the symmetries added.
 fn add_all(step: Str, grid: Grid<Int>, symmetries: [Symmetry]) -> Grid<Int> {
-  tasks.isolated(tasks.Limits { cpu: :total(5s) }, () => {
+  in_time(step, () => {
     var stricter = copy grid
     for symmetry in symmetries { stricter.add(symmetry) }
     stricter
-  }) catch tasks.StopReport(report) {
-    fail Stopped { step, reason: "{report}" }
-  }
+  })
 }
 
 fn check_every_shift() {
   shifts = List.filled_by(side * side, index => Symmetry.shift(index % side, index / side))
   grid = add_all("every shift", Grid<Int>.new(side, side, 0), shifts)
-  if grid.declared != shifts or grid.stored_count() != 1 {
-    fail WrongAnswer { step: "every shift" }
-  }
+  check("every shift", grid.declared == shifts and grid.stored_count() == 1)
 }
 
 // It fits a square grid. Its numbers are far apart, and few, so that some wordings come up twice.
@@ -48,7 +41,7 @@ fn check_any_symmetries(step: Str, grid: Grid<Int>, edit rng: random.Rng) {
   symmetries = List.filled_by(side * side, _ => any_symmetry(edit rng))
   var seen = Set.of(grid.declared)
   expected = grid.declared + symmetries.filter(symmetry => seen.add(symmetry))
-  if add_all(step, grid, symmetries).declared != expected { fail WrongAnswer { step } }
+  check(step, add_all(step, grid, symmetries).declared == expected)
 }
 
 fn main() {

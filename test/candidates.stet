@@ -3,20 +3,17 @@
 
 import random
 import symgrid { Arrow, Axis, Grid, Point, Symmetry, Turnable }
-import tasks
+import ./support/checks { check, in_time }
 
 const side = 1024
 
-data WrongAnswer { pattern: Text }
-data Stopped { pattern: Text, reason: Text }
-
-fn check<T: Turnable>(pattern: Str, grid: Grid<T>, candidates: [Symmetry], expected: [Symmetry]) {
-  limits = tasks.Limits { cpu: :total(5s) }
-  found = tasks.isolated(limits, () => grid.symmetries_among(candidates)) catch report {
-    fail Stopped { pattern, reason: "{report}" }
-  }
-
-  if found != expected { fail WrongAnswer { pattern } }
+fn check_among<T: Turnable>(
+  pattern: Str,
+  grid: Grid<T>,
+  candidates: [Symmetry],
+  expected: [Symmetry],
+) {
+  check(pattern, in_time(pattern, () => grid.symmetries_among(candidates)) == expected)
 }
 
 fn at_each_cell(symmetry_at: fn(Int, Int) -> Symmetry) -> List<Symmetry> {
@@ -33,28 +30,28 @@ fn check_turning_centers() {
   half_turns = at_each_cell((x, y) => :half_turn(:cell(x, y)))
   var dot = Grid<Int>.new(side, side, 0)
   dot.set(512, 512, 1)
-  check("one dot", dot, half_turns, half_turns_fixing(512))
-  check("one dot's quarter turns", dot, at_each_cell((x, y) => :quarter_turn(:cell(x, y))), [
+  check_among("one dot", dot, half_turns, half_turns_fixing(512))
+  check_among("one dot's quarter turns", dot, at_each_cell((x, y) => :quarter_turn(:cell(x, y))), [
     :quarter_turn(:cell(0, 0)),
     :quarter_turn(:cell(512, 512)),
   ])
 
   var checkers = Grid<Int>.generate(side, side, [], cell => (cell.x + cell.y) % 2)
-  check("checkerboard", checkers, half_turns, half_turns)
+  check_among("checkerboard", checkers, half_turns, half_turns)
   checkers.set(1023, 1023, 2)
-  check("flawed checkerboard", checkers, half_turns, half_turns_fixing(1023))
+  check_among("flawed checkerboard", checkers, half_turns, half_turns_fixing(1023))
 
   var arrows = Grid<Arrow?>.new(side, side, none)
   arrows.set(500, 512, :east)
   arrows.set(524, 512, :west)
-  check("facing arrows", arrows, half_turns, half_turns_fixing(512))
+  check_among("facing arrows", arrows, half_turns, half_turns_fixing(512))
   arrows.set(524, 512, :east)
-  check("parallel arrows", arrows, half_turns, [])
+  check_among("parallel arrows", arrows, half_turns, [])
 
   var floats = Grid<F64>.new(side, side, 0.0)
   floats.set(3, 5, -0.0)
   floats.set(512, 512, 1.0)
-  check("floats", floats, half_turns, half_turns_fixing(512))
+  check_among("floats", floats, half_turns, half_turns_fixing(512))
 }
 
 // It's of any kind, and may not fit.
@@ -92,7 +89,7 @@ fn check_any_candidates<T: Turnable>(seed: u64, width: Int, height: Int, values:
 
   // This grid is proved to enforce just the symmetries that it has.
   strict = Grid<T>.from_rows(grid.rows(), grid.find_symmetries())
-  check("seed {seed}", grid, candidates, candidates.filter(one => strict.enforces(one)))
+  check_among("seed {seed}", grid, candidates, candidates.filter(one => strict.enforces(one)))
 }
 
 fn main() {

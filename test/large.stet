@@ -1,14 +1,9 @@
 // Takes a grid of four million cells through each call, where a slow or recursive one would show.
 
 import symgrid { Arrow, Grid }
+import ./support/checks { check }
 
 const side = 2048
-
-data WrongAnswer { step: Text }
-
-fn check(step: Str, is_right: Bool) {
-  if not is_right { fail WrongAnswer { step } }
-}
 
 fn main() {
   var grid = Grid<Arrow?>.new(side, side, none, [:quarter_turn(:middle), :shift(64, 0)])
