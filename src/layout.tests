@@ -1,4 +1,5 @@
 import random
+import ./draws { any_motion, any_shape }
 import ./symmetry { Symmetry }
 
 fn layout_of(width: Int, height: Int, symmetries: [Symmetry]) -> Layout {
@@ -47,13 +48,8 @@ test "a mirror and a shift together make mirror lines that weren't declared" {
 // eight of those for each cell.
 test "a layout has few motions, however many symmetries are declared" (seed: u64) {
   var rng = random.new(seed)
-  width = 1 + rng.below(12)
-  shape = Shape { width, height: if rng.below(2) == 0 { width } else { 1 + rng.below(12) } }
-  fitting = Orientation.all.filter(one => width == shape.height or not one.swaps_axes)
-  declared = List.filled_by(rng.below(200), _ => {
-    orientation = fitting[rng.below(fitting.size)]
-    Motion { shape, orientation, right: rng.below(width), down: rng.below(shape.height) }
-  })
+  shape = any_shape(edit rng, 12)
+  declared = List.filled_by(rng.below(200), _ => any_motion(edit rng, shape))
 
   // A symmetry brings its inverse too.
   followed = Layout.new(shape, declared).motions.size.ceil_div(2)

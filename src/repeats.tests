@@ -1,6 +1,6 @@
 import random
+import ./draws { any_motion, any_shape }
 import ./orientation { Orientation }
-import ./symmetry { suits }
 
 // Only proofs look at the picture.
 fn any_picture() -> ProofOnly<[Int]> { proof_only([]) }
@@ -8,14 +8,10 @@ fn any_picture() -> ProofOnly<[Int]> { proof_only([]) }
 // A long list's speed rests on this, since each symmetry that's news costs a pass over the picture.
 test "each symmetry that's news, but for the first few, at least doubles the shifts" (seed: u64) {
   var rng = random.new(seed)
-  width = 1 + rng.below(16)
-  shape = Shape { width, height: if rng.below(2) == 0 { width } else { 1 + rng.below(16) } }
-  orientations = Orientation.all.filter(one => suits(one, shape))
+  shape = any_shape(edit rng, 16)
   var repeats = Repeats.new(shape), added = List<Motion>()
   for _ in 0..60 {
-    orientation = orientations[rng.below(orientations.size)]
-    (right, down) = (rng.below(shape.width), rng.below(shape.height))
-    motion = Motion { shape, orientation, right, down }
+    motion = any_motion(edit rng, shape)
     if repeats.vouches_for(motion) { continue }
 
     repeats.add(motion, any_picture())

@@ -1,4 +1,5 @@
 import random
+import ./draws { any_shape, orientations_for }
 import ./turnable { Arrow }
 
 // A repeating tile, which may be one cell or the whole picture, with a few flaws.
@@ -22,11 +23,10 @@ fn any_picture(edit rng: random.Rng, shape: Shape) -> List<Arrow?> {
 // Finding's speed rests on this, since each time costs a pass over the picture.
 test "each time that a sieve is fooled, half of its placements or more drop out" (seed: u64) {
   var rng = random.new(seed)
-  width = 1 + rng.below(16)
-  shape = Shape { width, height: if rng.below(2) == 0 { width } else { 1 + rng.below(16) } }
+  shape = any_shape(edit rng, 16)
   picture = any_picture(edit rng, shape)
   var sieve = Sieve.new(shape)
-  for orientation in Orientation.all.filter(one => width == shape.height or not one.swaps_axes) {
+  for orientation in orientations_for(shape) {
     for index in 0..picture.size {
       Cell { x: right, y: down } = shape.cell_at(index)
       _ = sieve.passes(picture, Motion { shape, orientation, right, down })

@@ -2,8 +2,9 @@
 // Looking through those that are declared for each one would take minutes.
 
 import random
-import symgrid { Axis, Grid, Point, Symmetry }
+import symgrid { Grid, Point, Symmetry }
 import ./support/checks { check, in_time }
+import ./support/draws { Choices, Numbers, any_symmetry }
 
 const side = 1024
 
@@ -22,23 +23,24 @@ fn check_every_shift() {
   check("every shift", grid.declared == shifts and grid.stored_count() == 1)
 }
 
-// It fits a square grid. Its numbers are far apart, and few, so that some wordings come up twice.
-fn any_symmetry(edit rng: random.Rng) -> Symmetry {
-  (x, y) = (rng.below(500) << 32, rng.below(500) - 250)
-  (axis, point) =
-    (Axis.all[rng.below(4)], if rng.below(2) == 0 { Point.cell(x, y) } else { :corner(y, x) })
-  match rng.below(5) {
-    0 => :shift(x, y)
-    1 => :mirror(axis, point)
-    2 => :half_turn(point)
-    3 => :quarter_turn(point)
-    else => :glide(axis, point, 2 * rng.below(4))
+// These all fit a square grid. Their numbers are far apart, and few, so that some wordings come up
+// twice.
+fn any_symmetries(edit rng: random.Rng, count: Int) -> List<Symmetry> {
+  choices = Choices {
+    x: Numbers { first: 0, count: 500, step: 1 << 32 },
+    y: Numbers { first: -250, count: 500 },
+    distance: Numbers { first: 0, count: 4, step: 2 },
+    points_at: center_and_corner(_, _),
   }
+
+  List.filled_by(count, _ => any_symmetry(edit rng, choices))
 }
+
+fn center_and_corner(x: Int, y: Int) -> List<Point> { [:cell(x, y), :corner(y, x)] }
 
 // The grid has to declare each new wording once, in the order in which they came.
 fn check_any_symmetries(step: Str, grid: Grid<Int>, edit rng: random.Rng) {
-  symmetries = List.filled_by(side * side, _ => any_symmetry(edit rng))
+  symmetries = any_symmetries(edit rng, side * side)
   var seen = Set.of(grid.declared)
   expected = grid.declared + symmetries.filter(symmetry => seen.add(symmetry))
   check(step, add_all(step, grid, symmetries).declared == expected)
@@ -49,7 +51,7 @@ fn main() {
 
   // However a grid came by a long list, adding to it is quick.
   var rng = random.new(1)
-  many = List.filled_by(side * side / 4, _ => any_symmetry(edit rng))
+  many = any_symmetries(edit rng, side * side / 4)
   var grid = Grid<Int>.new(6, 6, 0, many)
   check_any_symmetries("new", grid, edit rng)
   check_any_symmetries("from_rows", Grid<Int>.from_rows(grid.rows(), many), edit rng)

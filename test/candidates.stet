@@ -2,8 +2,9 @@
 // each answer. One pass over the grid for each candidate would take hours.
 
 import random
-import symgrid { Arrow, Axis, Grid, Point, Symmetry, Turnable }
+import symgrid { Arrow, Grid, Symmetry, Turnable }
 import ./support/checks { check, in_time }
+import ./support/draws { Choices, Numbers, any_symmetry }
 
 const side = 1024
 
@@ -54,20 +55,6 @@ fn check_turning_centers() {
   check_among("floats", floats, half_turns, half_turns_fixing(512))
 }
 
-// It's of any kind, and may not fit.
-fn any_symmetry(edit rng: random.Rng, width: Int, height: Int) -> Symmetry {
-  (x, y) = (rng.below(3 * width) - width, rng.below(3 * height) - height)
-  points: [Point; 5] = [:middle, :cell(x, y), :corner(x, y), :left_edge(x, y), :top_edge(x, y)]
-  (axis, point) = (Axis.all[rng.below(4)], points[rng.below(points.size)])
-  match rng.below(5) {
-    0 => :shift(x, y)
-    1 => :mirror(axis, point)
-    2 => :half_turn(point)
-    3 => :quarter_turn(point)
-    else => :glide(axis, point, rng.below(2 * max(width, height)))
-  }
-}
-
 // A small tile, repeated, with a few flaws or none. Most candidates hold of it, or very nearly do.
 fn any_pattern<T: Turnable>(edit rng: random.Rng, width: Int, height: Int, values: [T]) -> Grid<T> {
   (across, down) = (1 << rng.below(3), 1 << rng.below(3))
@@ -85,7 +72,13 @@ fn any_pattern<T: Turnable>(edit rng: random.Rng, width: Int, height: Int, value
 fn check_any_candidates<T: Turnable>(seed: u64, width: Int, height: Int, values: [T]) {
   var rng = random.new(seed)
   grid = any_pattern(edit rng, width, height, values)
-  candidates = List.filled_by(side * side, _ => any_symmetry(edit rng, width, height))
+  choices = Choices {
+    x: Numbers { first: -width, count: 3 * width },
+    y: Numbers { first: -height, count: 3 * height },
+    distance: Numbers { first: 0, count: 2 * max(width, height) },
+  }
+
+  candidates = List.filled_by(side * side, _ => any_symmetry(edit rng, choices))
 
   // This grid is proved to enforce just the symmetries that it has.
   strict = Grid<T>.from_rows(grid.rows(), grid.find_symmetries())

@@ -2,19 +2,27 @@
 
 import random
 import symgrid { Axis, Cell, Conflict, Grid, Point, Problem, Symmetry, Turnable, Vector }
+import /test/support/draws { Choices, Numbers, any_symmetry }
 import ./dots { Model, Motif }
 
-fn any_symmetry(edit rng: random.Rng) -> Symmetry {
-  (x, y) = (rng.below(17) - 8, rng.below(17) - 8)
-  points: List<Point> = [:middle, :cell(x, y), :corner(x, y), :left_edge(x, y), :top_edge(x, y)]
-  point = points[rng.below(points.size)]
-  match rng.below(11) {
-    0 => :half_turn(point)
-    1 => :quarter_turn(point)
-    2 | 3 => :shift(x, y)
-    4..=6 => :glide(Axis.all[rng.below(4)], point, rng.below(29) - 14)
-    else => :mirror(Axis.all[rng.below(4)], point)
-  }
+// Mirrors and glides come up most often, since they have four axes each.
+const nearby = Choices {
+  x: Numbers { first: -8, count: 17 },
+  y: Numbers { first: -8, count: 17 },
+  distance: Numbers { first: -14, count: 29 },
+  kinds: [
+    :half_turn,
+    :quarter_turn,
+    :shift,
+    :shift,
+    :glide,
+    :glide,
+    :glide,
+    :mirror,
+    :mirror,
+    :mirror,
+    :mirror,
+  ],
 }
 
 // Half of these have some symmetry, so that cells on mirror lines often accept them.
@@ -28,7 +36,7 @@ fn any_blank_model(edit rng: random.Rng, longest_side: Int = 6) -> Model {
   height = if rng.below(2) == 0 { width } else { 1 + rng.below(longest_side) }
   var model = Model.blank(width, height)
   for _ in 0..rng.below(4) {
-    symmetry = any_symmetry(edit rng)
+    symmetry = any_symmetry(edit rng, nearby)
     if model.fits(symmetry) { model.declared.push_unique(symmetry) }
   }
 
@@ -116,7 +124,7 @@ test "a grid agrees with the model" (seed: u64) {
   var model = any_blank_model(edit rng)
   var grid = Grid<Motif>.generate(model.width, model.height, model.declared, _ => Motif { ink: 0 })
   for _ in 0..16 {
-    symmetry = any_symmetry(edit rng)
+    symmetry = any_symmetry(edit rng, nearby)
     expect grid.enforces(symmetry) == model.enforces(symmetry)
     expect grid.has_symmetry(symmetry) == model.has_symmetry(symmetry)
     match rng.below(8) {
@@ -182,7 +190,7 @@ test "finding gives the model's list, and then the grid enforces just what it ha
 // Every symmetry in every wording, some that don't fit, and some repeats, in any order.
 fn many_candidates(edit rng: random.Rng, model: Model) -> List<Symmetry> {
   var candidates = model.every_symmetry()
-  for _ in 0..candidates.size / 4 { candidates.push(any_symmetry(edit rng)) }
+  for _ in 0..candidates.size / 4 { candidates.push(any_symmetry(edit rng, nearby)) }
   rng.shuffle(edit candidates)
   candidates
 }
