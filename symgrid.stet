@@ -14,13 +14,13 @@ import ./src/declaration {
 }
 import ./src/layout as layouts { Layout, are_related, imply }
 import ./src/orientation as orientations
-import ./src/picture as pictures { has, has_all, joined, keeps, shape_of, suit }
+import ./src/picture as pictures { has, has_all, joined, keeps, shape_of, suit_their_sets }
 import ./src/problem as problems
 import ./src/search
 import ./src/shape as shapes { Shape, is_allowed_size, is_between }
 import ./src/storing {
   check_fill, check_value, is_unchanged_between, is_unsuitable, names_obstacle, stored_for,
-  stored_value_suits, suits_rectangle,
+  stored_value_suits, can_fill,
 }
 import ./src/symmetry as symmetries { Motion, misfit_of, orientation_of }
 import ./src/turnable { compares_consistently, is_lawful }
@@ -48,7 +48,7 @@ pub type Grid<T: Turnable> {
   wordings: Set<Symmetry>,
 }
   claim is_layout_for(@layout.value, @declared) and @values.size == @layout.sets.size
-  claim if is_lawful<T>() { suit(@values, @layout.value) }
+  claim if is_lawful<T>() { suit_their_sets(@values, @layout.value) }
   claim every symmetry: Symmetry { @wordings.has(symmetry) == @declared.has(symmetry) }
 
 // What every cell shows, in reading order. Most of the claims below are about this.
@@ -239,7 +239,7 @@ pub fn Grid.fill(edit self, from_x: Int, from_y: Int, to_x: Int, to_y: Int, valu
   claim @declared == old @declared and identical(@layout, old @layout)
   claim @stored_count() == (old self).stored_count()
   claim if is_lawful<T>() {
-    succeeds == (is_inside and suits_rectangle(value, @layout.value, start, end))
+    succeeds == (is_inside and can_fill(value, @layout.value, start, end))
   }
 
   claim if not is_inside {
@@ -270,7 +270,7 @@ pub fn Grid.fill(edit self, from_x: Int, from_y: Int, to_x: Int, to_y: Int, valu
   check_fill(value, @layout.value, indexes)
   for done, index in indexes {
     invariant @values.size == @layout.sets.size
-    invariant if is_lawful<T>() { suit(@values, @layout.value) }
+    invariant if is_lawful<T>() { suit_their_sets(@values, @layout.value) }
     invariant if is_lawful<T>() {
       every filled in indexes[..done] {
         @values[@layout.places[filled].set].turned(@layout.places[filled].orientation) == value
@@ -544,7 +544,7 @@ fn assemble<T: Turnable>(
   take values: List<T>,
 ) -> Grid<T> {
   proved require is_layout_for(layout, declared) and values.size == layout.sets.size
-  proved require if is_lawful<T>() { suit(values, layout) }
+  proved require if is_lawful<T>() { suit_their_sets(values, layout) }
 
   Grid { wordings: Set.of(declared), declared, layout: Frozen.of(layout), values }
 }

@@ -3,7 +3,7 @@
 import random
 import ./orientation { Orientation }
 import ./shape { Shape }
-import ./symmetry { Motion, suits }
+import ./symmetry { Motion }
 
 // At least half of these are square, since only those have every kind of motion.
 pub fn any_shape(edit rng: random.Rng, longest_side: Int) -> Shape {
@@ -18,5 +18,5 @@ pub fn any_motion(edit rng: random.Rng, shape: Shape) -> Motion {
 }
 
 pub fn orientations_for(shape: Shape) -> List<Orientation> {
-  Orientation.all.filter(orientation => suits(orientation, shape))
+  Orientation.all.filter(orientation => shape.allows(orientation))
 }

@@ -16,7 +16,7 @@ import ./turnable { Turnable, equality_is_exact, is_fixed_by, is_lawful, turns_c
 pub fn pack<T: Turnable>(picture: [T], layout: Layout) -> List<T> {
   require picture.size == layout.places.size
   claim if is_lawful<T>() and keeps_all(picture, layout.motions) {
-    suit(result, layout) and show(result, layout, picture)
+    suit_their_sets(result, layout) and show(result, layout, picture)
   }
 
   prove every number in 0..layout.sets.size {
@@ -207,7 +207,7 @@ pub spec fn are_grouped_by_set(conflicts: [Conflict], layout: Layout) -> Bool {
 }
 
 // There's a value for each set, and it's one that the set may hold.
-pub spec fn suit<T: Turnable>(values: [T], layout: Layout) -> Bool {
+pub spec fn suit_their_sets<T: Turnable>(values: [T], layout: Layout) -> Bool {
   values.size == layout.sets.size
     and every number, set in layout.sets { is_fixed_by(values[number], set.fixed_by) }
 }

@@ -8,7 +8,7 @@ import ./orientation { Orientation, OrientationSet, is_generated }
 import ./picture as pictures { has, has_all, keeps, keeps_all }
 import ./shape { Shape }
 import ./sieve { Sieve }
-import ./symmetry { Motion, Symmetry, orientation_of, shift_between, suits }
+import ./symmetry { Motion, Symmetry, orientation_of, shift_between }
 import ./turnable { Turnable, is_lawful }
 
 // Returns each of the picture's symmetries that doesn't follow from those before it.
@@ -53,7 +53,7 @@ fn has_any_with<T: Turnable>(orientation: Orientation, picture: [T], edit sieve:
   }
 
   shape = sieve.shape
-  if not suits(orientation, shape) { return false }
+  if not shape.allows(orientation) { return false }
   for down in 0..shape.height {
     invariant sieve.shape == shape and lacks_slides_before(picture, shape, orientation, 0, down)
 

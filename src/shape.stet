@@ -1,5 +1,7 @@
 // A grid's size, and how its cells are numbered.
 
+import ./orientation { Orientation }
+
 // Cells and their sets are numbered in 32 bits, which halves the memory that a grid needs.
 pub const max_cells = 0xffff_ffff
 
@@ -29,6 +31,11 @@ pub fn Shape.cell_count(self) -> Int {
 }
 
 pub fn Shape.has(self, cell: Cell) -> Bool { 0 <= cell.x < @width and 0 <= cell.y < @height }
+
+// Whether the grid can be turned or flipped this way onto itself. Swapping axes needs a square.
+pub fn Shape.allows(self, orientation: Orientation) -> Bool {
+  @width == @height or not orientation.swaps_axes
+}
 
 // A cell's index is its position in reading order: along the first row, and then the next.
 pub fn Shape.index_of(self, cell: Cell) -> Int {

@@ -10,7 +10,7 @@
 import ./orientation { Orientation, OrientationSet }
 import ./picture { keeps, keeps_at }
 import ./shape { Cell, Shape }
-import ./symmetry { Motion, suits }
+import ./symmetry { Motion }
 import ./turnable { Turnable }
 
 // Think of the telltales as the holes in a stencil. Each motion is a way to lay the stencil on the
@@ -32,7 +32,7 @@ pub fn Sieve.new(shape: Shape) -> Sieve {
 
   var fitting = OrientationSet.empty()
   for orientation in Orientation.all {
-    if suits(orientation, shape) { fitting.add(orientation) }
+    if shape.allows(orientation) { fitting.add(orientation) }
   }
 
   Sieve {
@@ -81,7 +81,7 @@ fn Sieve.learn<T: Turnable>(edit self, picture: [T], index: Int) {
       invariant alike.latest.shape == shape and unlike.latest.shape == shape
       invariant alike.count + unlike.count <= 8 * slide + done
 
-      if not orientations.has(orientation) or not suits(orientation, shape) { continue }
+      if not orientations.has(orientation) or not shape.allows(orientation) { continue }
       placement = Motion { shape, orientation, right, down }
       is_alike = seen_through(picture, placement, hole) == at_home
       if is_alike { alike.add(placement) } else { unlike.add(placement) }

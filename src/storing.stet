@@ -98,8 +98,8 @@ pub spec fn is_unchanged_between<T: Turnable>(
   }
 }
 
-// That holds of any two of the rectangle's cells, and of each one with itself.
-pub spec fn suits_rectangle<T: Turnable>(value: T, layout: Layout, from: Cell, to: Cell) -> Bool {
+// The value is unchanged between any two of the rectangle's cells, and suits each one.
+pub spec fn can_fill<T: Turnable>(value: T, layout: Layout, from: Cell, to: Cell) -> Bool {
   every one in 0..layout.places.size {
     every other in 0..layout.places.size {
       not (is_between(layout.shape, one, from, to) and is_between(layout.shape, other, from, to))

@@ -38,9 +38,7 @@ pub type Misfit = needs_square_grid | splits_cells
 // A symmetry of one shape of grid, in a form that's the same however it was declared. It turns or
 // flips the grid about its middle, and then slides it to the right and down.
 pub data Motion { shape: Shape, orientation: Orientation, right: Int, down: Int }
-  where 0 <= right < shape.width,
-    0 <= down < shape.height,
-    shape.width == shape.height or not orientation.swaps_axes
+  where 0 <= right < shape.width, 0 <= down < shape.height, shape.allows(orientation)
 
 pub fn Motion.of(symmetry: Symmetry, shape: Shape) -> Motion fails Misfit {
   claim if succeeds {
@@ -88,11 +86,6 @@ pub fn fits(symmetry: Symmetry, shape: Shape) -> Bool {
 
   _ = Motion.of(symmetry, shape) catch _ { return false }
   true
-}
-
-// Whether a shape has any motions with this orientation.
-pub fn suits(orientation: Orientation, shape: Shape) -> Bool {
-  shape.width == shape.height or not orientation.swaps_axes
 }
 
 // Whether two symmetries that fit a shape move its cells alike, or one undoes the other.
@@ -146,7 +139,7 @@ fn around(
   proved require -2 * shape.width < further.0 < 2 * shape.width
   proved require -2 * shape.height < further.1 < 2 * shape.height
 
-  if orientation.swaps_axes and shape.width != shape.height { fail :needs_square_grid }
+  if not shape.allows(orientation) { fail :needs_square_grid }
 
   (x, y) = half_cells_from_middle(point, shape)
   (turned_x, turned_y) = orientation.apply(x, y)
@@ -181,7 +174,7 @@ fn half_cells_from_middle(point: Point, shape: Shape) -> (Int, Int) {
 }
 
 fn wrapped(shape: Shape, orientation: Orientation, right: Int, down: Int) -> Motion {
-  require shape.width == shape.height or not orientation.swaps_axes
+  require shape.allows(orientation)
 
   Motion {
     shape,

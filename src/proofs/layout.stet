@@ -268,7 +268,7 @@ proof fn route_turns_gap(steps: [Motion], shape: Shape, a: Int, b: Int) {
   require 0 <= a < shape.cell_count(), 0 <= b < shape.cell_count()
   require every step in steps { step.shape == shape }
   claim 0 <= end_of(steps, a) < shape.cell_count() and 0 <= end_of(steps, b) < shape.cell_count()
-  claim shape.width == shape.height or not turn_of(steps).swaps_axes
+  claim shape.allows(turn_of(steps))
   claim gap(shape, end_of(steps, a), end_of(steps, b))
     == turned_gap(shape, gap(shape, a, b), turn_of(steps))
 

@@ -20,7 +20,7 @@ spec fn shows_set<T: Turnable>(value: T, picture: [T], layout: Layout, number: I
 
 pub proof fn shown_picture_is_symmetric<T: Turnable>(values: [T], layout: Layout, picture: [T]) {
   require is_lawful<T>()
-  require suit(values, layout), show(values, layout, picture)
+  require suit_their_sets(values, layout), show(values, layout, picture)
   claim keeps_all(picture, layout.motions)
 
   prove every number in 0..layout.sets.size { is_whole(picture, layout, number) } by {

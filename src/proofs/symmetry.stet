@@ -193,7 +193,7 @@ pub proof fn gap_turns_compose(
   second: Orientation,
 ) {
   require 0 <= before.0 < shape.width, 0 <= before.1 < shape.height
-  require shape.width == shape.height or not (first.swaps_axes or second.swaps_axes)
+  require shape.allows(first), shape.allows(second)
   claim turned_gap(shape, turned_gap(shape, before, first), second)
     == turned_gap(shape, before, first.then(second))
 }
@@ -211,7 +211,7 @@ pub proof fn like_motions_differ_by_shift(first: Motion, second: Motion, index: 
 pub spec fn motion_to(shape: Shape, index: Int, orientation: Orientation) -> Motion {
   opaque
 
-  require 0 <= index < shape.cell_count(), suits(orientation, shape)
+  require 0 <= index < shape.cell_count(), shape.allows(orientation)
   claim result.shape == shape and result.orientation == orientation and result.target(0) == index
 
   Cell { x, y } = shape.cell_at(index)
