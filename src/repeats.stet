@@ -17,9 +17,7 @@ import ./turnable { Turnable, compares_consistently }
 pub type Repeats {
   pub readonly shape: Shape,
   examples: List<Motion>,  // The first symmetry that was added with each orientation.
-
-  // A shift is listed under the cell whose x and y are its `right` and `down`.
-  has_shift: List<Bool>,
+  has_shift: List<Bool>,   // Each shift is listed under its `slide_index`.
 }
   claim @has_shift.size == @shape.cell_count()
   claim every example in @examples { example.shape == @shape }
@@ -34,7 +32,7 @@ pub fn Repeats.new(shape: Shape) -> Repeats {
 pub fn Repeats.vouches_for(self, motion: Motion) -> Bool {
   proved require motion.shape == @shape
 
-  @shift_to(motion) is some(shift) and @has_shift[slide_of(shift)]
+  @shift_to(motion) is some(shift) and @has_shift[shift.slide_index()]
 }
 
 // Takes note of a symmetry that the picture has. Only the proofs look at the picture.
@@ -58,7 +56,7 @@ pub fn Repeats.add<T: Turnable>(edit self, motion: Motion, picture: ProofOnly<[T
   }
 
   // Add the new shift to each known one, again and again, until that comes to another known one.
-  @has_shift[slide_of(shift)] = true
+  @has_shift[shift.slide_index()] = true
   for start in 0..@shape.cell_count() {
     invariant @has_shift.size == @shape.cell_count()
     invariant if is_sound { all_repeat(picture, @shape, @has_shift) }
@@ -84,8 +82,6 @@ fn Repeats.shift_to(self, motion: Motion) -> Motion? {
   example = try @examples.first_where(one => one.orientation == motion.orientation)
   shift_between(example, motion)
 }
-
-fn slide_of(shift: Motion) -> Int { shift.shape.index_of(Cell { x: shift.right, y: shift.down }) }
 
 // The picture has each example, and repeats by each shift.
 pub spec fn Repeats.hold_of<T: Turnable>(self, picture: [T]) -> Bool {

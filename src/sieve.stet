@@ -9,7 +9,7 @@
 
 import ./orientation { Orientation, OrientationSet }
 import ./picture { keeps, keeps_at }
-import ./shape { Cell, Shape }
+import ./shape { Shape }
 import ./symmetry { Motion }
 import ./turnable { Turnable }
 
@@ -21,7 +21,7 @@ pub type Sieve {
   home: Motion,
 
   // The ways to lay the stencil that are still in play, which include all that show what `home`
-  // does. A motion is listed under the cell whose x and y are its `right` and `down`.
+  // does. Each is listed under its `slide_index`.
   placements: List<OrientationSet>,
 }
   claim @home.shape == @shape and @placements.size == @shape.cell_count()
@@ -76,13 +76,13 @@ fn Sieve.learn<T: Turnable>(edit self, picture: [T], index: Int) {
     invariant alike.count + unlike.count <= 8 * slide
 
     if orientations == OrientationSet.empty() { continue }
-    Cell { x: right, y: down } = shape.cell_at(slide)
+    shift = Motion.from_slide_index(shape, slide)
     for done, orientation in Orientation.all {
       invariant alike.latest.shape == shape and unlike.latest.shape == shape
       invariant alike.count + unlike.count <= 8 * slide + done
 
       if not orientations.has(orientation) or not shape.allows(orientation) { continue }
-      placement = Motion { shape, orientation, right, down }
+      placement = Motion { ..shift, orientation }
       is_alike = seen_through(picture, placement, hole) == at_home
       if is_alike { alike.add(placement) } else { unlike.add(placement) }
     }
@@ -107,8 +107,7 @@ fn Pile.new(home: Motion) -> Pile {
 fn Pile.add(edit self, placement: Motion) {
   proved require placement.shape == @latest.shape and @count < 8 * @placements.size
 
-  slide = placement.shape.index_of(Cell { x: placement.right, y: placement.down })
-  @placements[slide].add(placement.orientation)
+  @placements[placement.slide_index()].add(placement.orientation)
   @count += 1
   @latest = placement
 }

@@ -1,5 +1,6 @@
 import random
 import ./draws { any_shape, orientations_for }
+import ./shape { Cell }
 import ./turnable { Arrow }
 
 // A repeating tile, which may be one cell or the whole picture, with a few flaws.
@@ -27,9 +28,8 @@ test "each time that a sieve is fooled, half of its placements or more drop out"
   picture = any_picture(edit rng, shape)
   var sieve = Sieve.new(shape)
   for orientation in orientations_for(shape) {
-    for index in 0..picture.size {
-      Cell { x: right, y: down } = shape.cell_at(index)
-      _ = sieve.passes(picture, Motion { shape, orientation, right, down })
+    for slide in 0..picture.size {
+      _ = sieve.passes(picture, Motion { ..Motion.from_slide_index(shape, slide), orientation })
       in_play = sieve.placements.sum(set => Orientation.all.count(one => set.has(one)))
       expect 1 <= in_play and in_play * 2.pow(sieve.telltales.size) <= 8 * picture.size
     }

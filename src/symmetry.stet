@@ -58,6 +58,23 @@ pub fn Motion.of(symmetry: Symmetry, shape: Shape) -> Motion fails Misfit {
   }
 }
 
+// A table of motions lists each one under the cell whose x and y are its `right` and `down`. This
+// returns that cell's index.
+pub fn Motion.slide_index(self) -> Int {
+  claim 0 <= result < @shape.cell_count()
+
+  @shape.index_of(Cell { x: @right, y: @down })
+}
+
+// Returns the shift that's listed under this index.
+pub fn Motion.from_slide_index(shape: Shape, slide: Int) -> Motion {
+  require 0 <= slide < shape.cell_count()
+  claim result.shape == shape and result.orientation is :unchanged and result.slide_index() == slide
+
+  Cell { x: right, y: down } = shape.cell_at(slide)
+  Motion { shape, orientation: :unchanged, right, down }
+}
+
 // Returns the index of the cell that the one at `index` is taken to.
 pub fn Motion.image(self, index: Int) -> Int {
   require 0 <= index < @shape.cell_count()
