@@ -10,7 +10,7 @@ import ./symmetry {
   Motion, Symmetry, inverse_is_mutual, inverse_undoes, like_motions_differ_by_shift, shift_between,
 }
 import ./problem { Conflict }
-import ./turnable { Turnable, equality_is_exact, is_fixed_by, is_lawful, turns_compose }
+import ./turnable { Turnable, compares_consistently, is_fixed_by, is_lawful, turns_compose }
 
 // Returns the value of each set's first cell. That loses nothing if there are no conflicts.
 pub fn pack<T: Turnable>(picture: [T], layout: Layout) -> List<T> {
@@ -49,7 +49,7 @@ pub fn shown_at<T: Turnable>(values: [T], layout: Layout, index: Int) -> T {
 // Returns the index of the first cell of a packed picture whose image doesn't show its value,
 // turned. There's none if the picture has the symmetry.
 pub fn first_break<T: Turnable>(values: [T], layout: Layout, motion: Motion) -> Int? {
-  proved require values.size == layout.sets.size and motion.shape == layout.shape
+  require values.size == layout.sets.size, motion.shape == layout.shape
   claim (result is none) == keeps(expanded(values, layout), motion)
   claim if result is some(index) { 0 <= index < layout.places.size }
 
@@ -152,6 +152,12 @@ pub spec fn keeps_at<T: Turnable>(picture: [T], motion: Motion, index: Int) -> B
 // The picture has the symmetry.
 pub spec fn keeps<T: Turnable>(picture: [T], motion: Motion) -> Bool {
   every index in 0..picture.size { keeps_at(picture, motion, index) }
+}
+
+// Each cell shows what the one that's this shift away does.
+pub spec fn repeats_by<T: Turnable>(picture: [T], shift: Motion) -> Bool {
+  picture.size == shift.shape.cell_count()
+    and every index in 0..picture.size { picture[shift.target(index)] == picture[index] }
 }
 
 pub spec fn keeps_all<T: Turnable>(picture: [T], motions: [Motion]) -> Bool {

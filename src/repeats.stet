@@ -7,11 +7,9 @@
 
 part proofs/repeats
 
-import ./picture { keeps, keeps_at }
+import ./picture { keeps, like_symmetries_repeat, repeats_by }
 import ./shape { Cell, Shape }
-import ./symmetry {
-  Motion, inverse_is_mutual, inverse_undoes, like_motions_differ_by_shift, shift_between,
-}
+import ./symmetry { Motion, like_motions_differ_by_shift, shift_between }
 import ./turnable { Turnable, compares_consistently }
 
 pub type Repeats {

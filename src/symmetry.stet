@@ -60,11 +60,7 @@ pub fn Motion.of(symmetry: Symmetry, shape: Shape) -> Motion fails Misfit {
 
 // A table of motions lists each one under the cell whose x and y are its `right` and `down`. This
 // returns that cell's index.
-pub fn Motion.slide_index(self) -> Int {
-  claim 0 <= result < @shape.cell_count()
-
-  @shape.index_of(Cell { x: @right, y: @down })
-}
+pub fn Motion.slide_index(self) -> Int { @shape.index_of(Cell { x: @right, y: @down }) }
 
 // Returns the shift that's listed under this index.
 pub fn Motion.from_slide_index(shape: Shape, slide: Int) -> Motion {

@@ -35,13 +35,6 @@ pub spec fn is_lawful<T: Turnable>() -> Bool {
   }) and every value: T { keeps_turning_rules(value) }
 }
 
-pub proof fn equality_is_exact<T: Turnable>() {
-  require is_lawful<T>()
-  claim every a: T {
-    every b: T { (a == b) == identical(a, b) }
-  }
-}
-
 pub proof fn turns_compose<T: Turnable>(value: T, first: Orientation, second: Orientation) {
   require is_lawful<T>()
   claim value.turned(:unchanged) == value

@@ -186,19 +186,38 @@ pub proof fn shown_value_is_carried<T: Turnable>(
   value_is_carried(picture, layout, from, to, turn)
 }
 
+// Given one symmetry, the picture has another that turns values the same way just if it repeats by
+// the shift between them.
+pub proof fn like_symmetries_repeat<T: Turnable>(picture: [T], first: Motion, second: Motion) {
+  require compares_consistently<T>(), picture.size == first.shape.cell_count()
+  require first.shape == second.shape, first.orientation == second.orientation
+  require keeps(picture, first)
+
+  spec shift = shift_between(first, second)
+  claim keeps(picture, second) == repeats_by(picture, shift)
+
+  prove every index in 0..picture.size {
+    if repeats_by(picture, shift) { keeps_at(picture, second, index) }
+  } by {
+    like_motions_differ_by_shift(first, second, index)
+  }
+
+  prove every index in 0..picture.size {
+    if keeps(picture, second) { picture[shift.target(index)] == picture[index] }
+  } by {
+    source = first.inverse().target(index)
+    inverse_undoes(first.inverse(), index)
+    inverse_is_mutual(first)
+    like_motions_differ_by_shift(first, second, source)
+  }
+}
+
+// A lawful value is unchanged by a shift, so a picture that repeats by one has it as a symmetry.
 pub proof fn keeps_shift_between<T: Turnable>(picture: [T], first: Motion, second: Motion) {
   require is_lawful<T>(), picture.size == first.shape.cell_count()
   require first.shape == second.shape, first.orientation == second.orientation
   require keeps(picture, first), keeps(picture, second)
   claim keeps(picture, shift_between(first, second))
 
-  prove every index in 0..picture.size {
-    keeps_at(picture, shift_between(first, second), index)
-  } by {
-    source = first.inverse().target(index)
-    inverse_undoes(first.inverse(), index)
-    inverse_is_mutual(first)
-    like_motions_differ_by_shift(first, second, source)
-    prove keeps_at(picture, first, source) and keeps_at(picture, second, source)
-  }
+  like_symmetries_repeat(picture, first, second)
 }

@@ -2,12 +2,6 @@
 
 part of repeats
 
-// Each cell shows what the one that's this shift away does.
-spec fn repeats_by<T: Turnable>(picture: [T], shift: Motion) -> Bool {
-  picture.size == shift.shape.cell_count()
-    and every index in 0..picture.size { picture[shift.target(index)] == picture[index] }
-}
-
 spec fn shift_at(shape: Shape, slide: Int) -> Motion {
   require 0 <= slide < shape.cell_count()
 
@@ -18,32 +12,6 @@ spec fn shift_at(shape: Shape, slide: Int) -> Motion {
 spec fn all_repeat<T: Turnable>(picture: [T], shape: Shape, has_shift: [Bool]) -> Bool {
   has_shift.size == shape.cell_count() and every slide in 0..has_shift.size {
     not has_shift[slide] or repeats_by(picture, shift_at(shape, slide))
-  }
-}
-
-// Given one symmetry, the picture has another that turns values the same way just if it repeats by
-// the shift between them.
-proof fn like_symmetries_repeat<T: Turnable>(picture: [T], first: Motion, second: Motion) {
-  require compares_consistently<T>(), picture.size == first.shape.cell_count()
-  require first.shape == second.shape, first.orientation == second.orientation
-  require keeps(picture, first)
-
-  spec shift = shift_between(first, second)
-  claim keeps(picture, second) == repeats_by(picture, shift)
-
-  prove every index in 0..picture.size {
-    if repeats_by(picture, shift) { keeps_at(picture, second, index) }
-  } by {
-    like_motions_differ_by_shift(first, second, index)
-  }
-
-  prove every index in 0..picture.size {
-    if keeps(picture, second) { picture[shift.target(index)] == picture[index] }
-  } by {
-    source = first.inverse().target(index)
-    inverse_undoes(first.inverse(), index)
-    inverse_is_mutual(first)
-    like_motions_differ_by_shift(first, second, source)
   }
 }
 
