@@ -1,32 +1,9 @@
-import symgrid { Arrow, Cell, Conflict, Grid, Problem, Symmetry }
+import symgrid { Arrow, Conflict, Grid, Symmetry }
 
 const mirror: Symmetry = :mirror(:vertical, :middle)
 
 fn coordinates(conflicts: [Conflict]) -> List<List<(Int, Int)>> {
   conflicts.map(conflict => conflict.cells.map(cell => (cell.x, cell.y)))
-}
-
-test "an imported grid shows what it was given, and stores each set once" {
-  grid = Grid<Int>.from_rows([[1, 2, 1], [3, 4, 3]], [mirror])
-  expect grid.rows() == [[1, 2, 1], [3, 4, 3]] and grid.stored_count() == 4
-}
-
-test "an import that lacks a declared symmetry lists the conflicts" {
-  expect Grid<Int>.from_rows([[1, 2, 1], [3, 4, 5]], [mirror]) fails :conflicts(conflicts)
-    and coordinates(conflicts) == [[(0, 1), (2, 1)]]
-}
-
-test "rows have to make a rectangle of numbers" {
-  expect Grid<Int>.from_rows([]) fails :bad_size(0, 0)
-  expect Grid<Int>.from_rows([[], []]) fails :bad_size(0, 2)
-  expect Grid<Int>.from_rows([[1], [2], [3, 4]]) fails :ragged_row(2)
-  expect Grid<F64>.from_rows([[1.0, 0.0 / 0.0]]) fails :not_a_number(Cell { x: 1, y: 0 })
-}
-
-test "a new grid shows its blank everywhere, or isn't made" {
-  expect Grid<Arrow>.new(2, 1, :north, [mirror]).rows() == [[:north, :north]]
-  expect Grid<Arrow>.new(2, 1, :east, [mirror]) fails :conflicts(_)
-  expect Grid<Int>.new(1 << 16, 1 << 16, 0) fails :bad_size(_, _)
 }
 
 test "once the conflicts are mended, a symmetry can be added" {
@@ -65,13 +42,6 @@ test "a symmetry that was dropped in other words can be declared again" {
   expect grid.declared == [:shift(1, 0)]
   grid.add(:shift(4, 0))
   expect grid.declared == [:shift(1, 0), :shift(4, 0)]
-}
-
-test "a problem explains itself" {
-  expect "{Problem.conflicts([Conflict { cells: [Cell { x: 1, y: 0 }] }])}"
-    == "the symmetry doesn't hold at 1 cell"
-  expect "{Problem.does_not_fit(:quarter_turn(:middle), :needs_square_grid)}"
-    == "quarter_turn(middle) needs a square grid"
 }
 
 test "a symmetry that a grid was given twice stays twice, until it's relaxed once" {

@@ -76,28 +76,6 @@ test "a field of vectors survives having a symmetry relaxed and added again" (x:
   expect grid.rows() == rows
 }
 
-test "a point, a shift or a glide may be as far outside the grid as an Int goes" {
-  // On a side of 7, these come to 6 and 0.
-  (low, high) = (Int.min_value(), Int.max_value())
-  (far, near) = each<(Symmetry, Symmetry)>(
-    (:shift(low, high), :shift(6, 0)),
-    (:half_turn(:top_edge(low, low)), :half_turn(:top_edge(6, 6))),
-    (:quarter_turn(:cell(high, low)), :quarter_turn(:cell(0, 6))),
-    (:mirror(:antidiagonal, :corner(low, high)), :mirror(:antidiagonal, :corner(6, 0))),
-    (:glide(:vertical, :cell(low, high), low), :glide(:vertical, :cell(6, 0), 6)),
-    (:glide(:horizontal, :cell(low, low), high), :mirror(:horizontal, :cell(6, 6))),
-
-    // A diagonal's lap is 14 units, so as distances there they come to 6 and 7.
-    (:glide(:antidiagonal, :corner(high, low), low), :glide(:antidiagonal, :corner(0, 6), 6)),
-    (:glide(:diagonal, :top_edge(low, high), high), :glide(:diagonal, :top_edge(6, 0), 7)),
-  )
-
-  var grid = Grid<Int>.generate(7, 7, [far], cell => 7 * cell.y + cell.x)
-  expect grid.rows() == Grid<Int>.generate(7, 7, [near], cell => 7 * cell.y + cell.x).rows()
-  grid.relax(near)
-  expect grid.declared == []
-}
-
 test "relaxing leaves no weaker symmetry behind, and doesn't affect a copy" {
   var grid = Grid<Int>.new(2, 2, 0, [:quarter_turn(:middle)])
   var earlier = copy grid

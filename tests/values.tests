@@ -1,4 +1,4 @@
-import symgrid { Arrow, Grid, Orientation, Symmetry, Turnable, Vector }
+import symgrid { Arrow, Cell, Grid, Orientation, Symmetry, Turnable, Vector }
 
 // Writes one cell of a grid that has all eight symmetries of a square. Returns what its images
 // show, in the order of `Orientation.all`.
@@ -79,6 +79,20 @@ test "a vector is turned with its cell, and keeps its length" {
 test "floats have to agree exactly" {
   expect Grid<F64>.from_rows([[1.0, 1.0 + F64.epsilon()]], [:shift(1, 0)]) fails :conflicts(_)
   expect Grid<F64>.from_rows([[0.0, -0.0]], [:shift(1, 0)]).stored_count() == 1
+}
+
+test "a NaN is refused" {
+  var grid = Grid<F64>.generate(2, 1, [], _ => 0.0)
+  expect grid.set(1, 0, 0.0 / 0.0) fails :not_a_number(Cell { x: 1, y: 0 })
+  expect Grid<F64>.generate(2, 1, [], _ => 0.0 / 0.0) fails :not_a_number(Cell { x: 0, y: 0 })
+}
+
+test "a NaN is refused inside another value, and changes nothing" {
+  (x, y) = each((0.0 / 0.0, 1.0), (1.0, 0.0 / 0.0))
+  var grid = Grid<Vector?>.new(2, 1, none, [:mirror(:vertical, :middle)])
+  expect grid.set(1, 0, Vector { x, y }) fails :not_a_number(Cell { x: 1, y: 0 })
+  expect grid.rows() == [[none, none]]
+  expect Grid<Vector>.new(2, 1, Vector { x, y }) fails :not_a_number(Cell { x: 0, y: 0 })
 }
 
 // The direction of each vector, which is 180 for west unless its y is a negative zero.

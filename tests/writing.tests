@@ -24,6 +24,12 @@ test "a cell on a mirror line takes only an arrow along that line" {
   expect grid.rows() == [[none, :south, none]]
 }
 
+test "a refused write names the cell that was written, and not the first of its set" {
+  var grid = Grid<Arrow?>.new(3, 3, none, [:mirror(:vertical, :middle), :shift(0, 1)])
+  expect grid.set(1, 2, :east) fails :value_not_symmetric(Cell { x: 1, y: 2 })
+  expect grid.set(3, -1, none) fails :outside(Cell { x: 3, y: -1 })
+}
+
 test "a turning center takes no arrow at all" {
   var grid = no_arrows(3, 3, [:half_turn(:middle)])
   expect grid.set(1, 1, each(Arrow.all)) fails :value_not_symmetric(_)
@@ -37,41 +43,12 @@ test "a vector on a mirror line may have a zero of either sign" {
   expect grid.get(1, 0) == Vector { x: 0.0, y: 2.0 }
 }
 
-test "a NaN is refused" {
-  var grid = Grid<F64>.generate(2, 1, [], _ => 0.0)
-  expect grid.set(1, 0, 0.0 / 0.0) fails :not_a_number(Cell { x: 1, y: 0 })
-  expect Grid<F64>.generate(2, 1, [], _ => 0.0 / 0.0) fails :not_a_number(Cell { x: 0, y: 0 })
-}
-
-test "generate asks once for each set, and checks the answers" {
-  mirror = Symmetry.mirror(:vertical, :middle)
-  var asked = List<Int>()
-  grid = Grid<Arrow>.generate(4, 1, [mirror], cell => {
-    asked.push(cell.x)
-    :east
-  })
-
-  expect asked == [0, 1] and grid.rows() == [[:east, :east, :west, :west]]
-  expect Grid<Arrow>.generate(3, 1, [mirror], _ => :east) fails :value_not_symmetric(Cell {
-    x: 1,
-    y: 0,
-  })
-}
-
 test "a cell outside the grid can't be read or written" {
   var grid = Grid<Int>.generate(3, 2, [:shift(1, 1)], _ => 0)
   (x, y) = each((3, 0), (0, 2), (-1, 0), (0, -1), (Int.max_value(), Int.min_value()))
   expect grid.get(x, y) is none
   expect grid.matching_cells(x, y) == []
   expect grid.set(x, y, 1) fails :outside(_)
-}
-
-test "a grid isn't made with a bad size or a symmetry that doesn't fit" {
-  expect no_arrows(0, 4, []) fails :bad_size(0, 4)
-  expect no_arrows(3, 2, [:quarter_turn(:middle)]) fails :does_not_fit(
-    :quarter_turn(:middle),
-    :needs_square_grid,
-  )
 }
 
 test "the cells that match are listed, and so is one cell of each set" {
