@@ -46,8 +46,7 @@ fn main() {
 
   // Where cells disagree, the first of them wins.
   rows = border.rows()
-  var mended = Grid<Arrow?>.new(15, 5, none, border.declared + [:shift(5, 0)])
-  for cell in mended.representatives() { mended.set(cell.x, cell.y, rows[cell.y][cell.x]) }
-
+  repeating = border.declared + [:shift(5, 0)]
+  mended = Grid<Arrow?>.generate(15, 5, repeating, cell => rows[cell.y][cell.x])
   draw("\nRepeating again", mended)
 }
