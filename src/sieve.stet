@@ -9,7 +9,7 @@
 
 import ./orientation { Orientation, OrientationSet }
 import ./picture { keeps, keeps_at }
-import ./shape { Shape }
+import ./shape { Shape, max_cells }
 import ./symmetry { Motion }
 import ./turnable { Turnable }
 
@@ -105,7 +105,10 @@ fn Pile.new(home: Motion) -> Pile {
 }
 
 fn Pile.add(edit self, placement: Motion) {
-  proved require placement.shape == @latest.shape and @count < 8 * @placements.size
+  proved require placement.shape == @latest.shape
+
+  // If this were a `proved require`, `stet add` would warn users that the count might overflow.
+  require @count < 8 * max_cells
 
   @placements[placement.slide_index()].add(placement.orientation)
   @count += 1
