@@ -20,13 +20,23 @@
 17. Adding a symmetry that's already enforced doesn't get slower as more are declared. A million of them take under five seconds.
 
 ## Other rules
-- Symmetries wrap, but reads and writes don't: `get` returns none outside the grid, and `set` fails. So does a fill with a corner outside, which names that corner, or the one given first if both are.
+- Reads and writes don't wrap: `get` returns none outside the grid, and `set` fails. So does a fill with a corner outside, which names that corner, or the one given first if both are.
 - A fill inside the grid is refused at the first cell, in reading order, that can't take the value or clashes with an earlier one. So a NaN names the top left cell, and a clash names the rectangle's first cell of that set and then the one that clashes with it.
+- `matching_cells`, `representatives` and each conflict list their cells in reading order, and conflicts come in the order of their first cells.
 - A point, a shift or a glide's distance may be any distance outside the grid, and wraps into it.
 - Wrapping can make a second mirror line, or more turning centers, half the grid away. In a row of 6 with a mirror through cell 1, cell 4 refuses an east arrow too.
 - A grid that only repeats a square tile doesn't count as square, so its rows and columns can't be exchanged.
-- Values agree when they're `==`, with no tolerance for floats. So 0.0 and -0.0 agree, and a set that's given both keeps one of them. A value that holds a NaN is refused, since it agrees with nothing.
+- A value that holds a NaN, however deep inside, is refused with `:not_a_number`, since it agrees with nothing.
 - A new grid whose blank the symmetries would turn, such as an east arrow with a vertical mirror, fails with the conflicts.
 - Adding a symmetry that's already declared in the same words does nothing.
 - Two wordings are one symmetry to `relax` if they move and turn the cells the same way or the opposite way. So a glide of distance 0 is its mirror, and a glide of -2 is the glide of 2. Relaxing leaves no weaker symmetry behind, such as a quarter turn's half turn, and the others may still enforce the one that was dropped.
 - A candidate that doesn't fit the grid counts as a symmetry that the grid doesn't have.
+- `find_symmetries` answers as if it went through all the symmetries that the grid has, in this order, and kept each one that those kept so far wouldn't enforce:
+  1. Shifts of less than the width to the right and less than the height down, neither negative. Fewest down comes first, and then fewest right.
+  2. Mirrors, by axis and then by point.
+  3. Quarter turns, by point.
+  4. Half turns, by point.
+  5. Glides, by axis, then by point, and then by distance from 1 upward.
+
+  Axes go vertical, horizontal, diagonal, antidiagonal. Points begin with the middle, and then go through the cells in reading order, taking each one's center, corner, left edge and top edge.
+- Finding never lists a symmetry that moves and turns nothing, so its list may be empty. But a single row of numbers does list `mirror(horizontal, middle)`, which moves no cell and would turn an arrow.

@@ -469,7 +469,7 @@ pub fn Grid.symmetries_among(self, candidates: [Symmetry]) -> List<Symmetry> {
 }
 
 // Returns a short list from which every symmetry of the visible values follows, whatever is
-// declared. All of it can be added with no conflict. README.md gives its order.
+// declared. All of it can be added with no conflict. NOTES.md gives its order.
 pub fn Grid.find_symmetries(self) -> List<Symmetry> {
   claim has_all(@expanded(), @layout.shape, result)
 
