@@ -45,8 +45,7 @@ fn main() {
   }
 
   // Where cells disagree, the first of them wins.
-  rows = border.rows()
   repeating = border.declared + [:shift(5, 0)]
-  mended = Grid<Arrow?>.generate(15, 5, repeating, cell => rows[cell.y][cell.x])
+  mended = Grid<Arrow?>.generate(15, 5, repeating, cell => border.get(cell.x, cell.y) else none)
   draw("\nRepeating again", mended)
 }
