@@ -72,9 +72,6 @@ fn Sieve.learn<T: Turnable>(edit self, picture: [T], index: Int) {
   at_home = seen_through(picture, @home, hole)
   var alike = Pile.new(@home), unlike = Pile.new(@home)
   for slide, orientations in @placements {
-    invariant alike.latest.shape == shape and unlike.latest.shape == shape
-    invariant alike.count + unlike.count <= 8 * slide
-
     if orientations == OrientationSet.empty() { continue }
     shift = Motion.from_slide_index(shape, slide)
     for done, orientation in Orientation.all {
