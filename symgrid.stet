@@ -14,7 +14,9 @@ import ./src/declaration {
 }
 import ./src/layout as layouts { Layout, are_related, imply }
 import ./src/orientation as orientations
-import ./src/picture as pictures { has, has_all, joined, keeps, shape_of, suit_their_sets }
+import ./src/picture as pictures {
+  has, has_all, joined, keeps, shape_of, shown_at, suit_their_sets,
+}
 import ./src/problem as problems
 import ./src/search
 import ./src/shape as shapes { Shape, is_allowed_size, is_between }
@@ -189,7 +191,8 @@ pub fn Grid.get(self, x: Int, y: Int) -> T? {
   claim if result is some(value) { identical(value, @expanded()[y * @width() + x]) }
 
   cell = Cell { x, y }
-  if @layout.shape.has(cell) { some(@shown_at(@layout.shape.index_of(cell))) } else { none }
+  if not @layout.shape.has(cell) { return none }
+  some(shown_at(@values, @layout.value, @layout.shape.index_of(cell)))
 }
 
 // Makes a cell show the value, and each matching cell show it turned to suit.
@@ -297,7 +300,9 @@ pub fn Grid.rows(self) -> List<List<T>> {
   }
 
   List.filled_by(@height(), y => {
-    List.filled_by(@width(), x => @shown_at(@layout.shape.index_of(Cell { x, y })))
+    List.filled_by(@width(), x => {
+      shown_at(@values, @layout.value, @layout.shape.index_of(Cell { x, y }))
+    })
   })
 }
 
@@ -495,12 +500,6 @@ pub fn turns_consistently<T: Turnable>(value: T) -> Bool {
   claim result == turnable.keeps_turning_rules(value)
 
   turnable.turns_consistently(value)
-}
-
-fn Grid.shown_at(self, index: Int) -> T {
-  require 0 <= index < @layout.places.size
-
-  pictures.shown_at(@values, @layout.value, index)
 }
 
 fn Grid.picture(self) -> List<T> {
